@@ -1,0 +1,107 @@
+// Why the causes that `tighten` records lead to a loop that adds up to less than 0.
+part of network
+
+// The round in which each point was last lowered, or 0, and when that was among all the lowerings.
+spec data History { rounds: List<Int>, times: List<Int>, now: Int }
+
+spec fn History.after_lowering(self, point: Int, round: Int) -> History {
+  if not (0 <= point < @rounds.size and point < @times.size) { return self }
+  History {
+    rounds: @rounds.with_item_at(point, round),
+    times: @times.with_item_at(point, @now),
+    now: @now + 1,
+  }
+}
+
+// What stays true of the limit that last lowered a point. The point got just what the limit
+// allowed, so it's too late for that limit if the base has been lowered since.
+spec fn is_cause(history: History, limits: [Limit], latest: [Int?], index: Int) -> Bool {
+  if not (0 <= index < limits.size) { return false }
+  limit = limits[index]
+  history.times.size == latest.size
+    and limit.point < latest.size
+    and limit.base < latest.size
+    and latest[limit.point] is some(day)
+    and latest[limit.base] is some(base_day)
+    and day >= base_day + limit.most
+    and (day > base_day + limit.most or history.times[limit.base] < history.times[limit.point])
+}
+
+// Each point that has been lowered has a cause, whose base was lowered at most one round earlier.
+spec fn explains(
+  history: History,
+  limits: [Limit],
+  latest: [Int?],
+  causes: [Size?],
+  round: Int,
+) -> Bool {
+  causes.size == latest.size
+    and history.rounds.size == latest.size
+    and history.times.size == latest.size
+    and every point in 0..latest.size {
+      0 <= history.rounds[point] <= round
+        and history.times[point] < history.now
+        and if history.rounds[point] > 0 {
+          causes[point] is some(index)
+            and is_cause(history, limits, latest, index)
+            and limits[index].point == point
+            and history.rounds[limits[index].base] >= history.rounds[point] - 1
+        }
+    }
+}
+
+proof fn lowering_is_explained(
+  history: History,
+  limits: [Limit],
+  latest: [Int?],
+  causes: [Size?],
+  round: Int,
+  index: Size,
+  allowed: Int,
+) {
+  require explains(history, limits, latest, causes, round), round >= 1, index < limits.size
+  require limits[index].point < latest.size, limits[index].base < latest.size
+  require latest[limits[index].base] is some(base_day) and allowed == base_day + limits[index].most
+  require not is_settled(latest, limits[index]), history.rounds[limits[index].base] >= round - 1
+  claim explains(
+    history.after_lowering(limits[index].point, round),
+    limits,
+    latest.with_item_at(limits[index].point, some(allowed)),
+    causes.with_item_at(limits[index].point, some(index)),
+    round,
+  )
+}
+
+// A chain of causes allows no more than the days between its ends. It allows just that many only
+// if its ends were lowered in order, which can't be so when they're the same point.
+proof fn causes_add_up(history: History, limits: [Limit], latest: [Int?], trail: [Size]) {
+  require trail.size > 0, is_chain(limits, trail)
+  require every index in trail { is_cause(history, limits, latest, index) }
+  claim latest[limits[trail[0]].point] is some(day)
+    and latest[limits[trail[trail.size - 1]].base] is some(base_day)
+    and day >= base_day + total(limits, trail)
+    and (day > base_day + total(limits, trail)
+      or history.times[limits[trail[trail.size - 1]].base] < history.times[limits[trail[0]].point])
+  decreases trail.size
+
+  if trail.size > 1 {
+    causes_add_up(history, limits, latest, trail[..trail.size - 1])
+  }
+}
+
+// A trail that visits no point twice, and misses one, is shorter than the number of points.
+proof fn leaves_room(limits: [Limit], trail: [Size], point: Int, point_count: Int) {
+  require has_no_repeat(limits, trail), 0 <= point < point_count
+  require every index in trail {
+    limits[index].point < point_count and limits[index].point != point
+  }
+
+  claim trail.size < point_count
+
+  pigeonhole_in_range(
+    trail,
+    index => if index < limits.size { Int(limits[index].point) } else { 0 },
+    0,
+    point_count,
+  )
+}
