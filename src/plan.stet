@@ -20,16 +20,49 @@ pub fn Constraint.is_among(self, step_count: Size) -> Bool {
 // A date for each step, as a count of days from 1970-01-01.
 pub spec data Schedule { days: List<Int> }
 
-pub spec fn Schedule.meets(self, constraint: Constraint) -> Bool {
-  if constraint.step >= @days.size { return false }
-  if constraint.since is some(since) and since >= @days.size { return false }
-  start = if constraint.since is some(since) { @days[since] } else { 0 }
+// The number of days by which the schedule misses a constraint, which is 0 if it meets it.
+pub spec fn Schedule.miss(self, constraint: Constraint) -> Int {
+  claim result >= 0
+
+  start = if constraint.since is some(since) { @days.get(since) else 0 } else { 0 }
+  apart = (@days.get(constraint.step) else 0) - start
   match constraint.side {
-    :at_least => @days[constraint.step] - start >= constraint.days
-    :at_most => @days[constraint.step] - start <= constraint.days
+    :at_least => max(constraint.days - apart, 0)
+    :at_most => max(apart - constraint.days, 0)
   }
 }
 
 pub spec fn Schedule.works_for(self, plan: Plan) -> Bool {
-  @days.size == plan.steps.size and every constraint in plan.constraints { @meets(constraint) }
+  @days.size == plan.steps.size and every constraint in plan.constraints { @miss(constraint) == 0 }
+}
+
+// The days by which the schedule misses the constraints at these indexes, all added up.
+pub spec fn Schedule.total_miss(self, plan: Plan, trail: [Size]) -> Int {
+  trail.sum(index => if index < plan.constraints.size { @miss(plan.constraints[index]) } else { 0 })
+}
+
+// A constraint leads from the step that it stops from being too late to the one that it stops from
+// being too early. None stands for the calendar.
+pub spec fn Constraint.leads_from(self) -> Size? {
+  if @side is :at_least { @since } else { some(@step) }
+}
+
+pub spec fn Constraint.leads_to(self) -> Size? {
+  if @side is :at_least { some(@step) } else { @since }
+}
+
+// True if each of the constraints at these indexes leads to the next, and the last to the first,
+// with no step visited twice.
+pub spec fn Plan.has_loop(self, trail: [Size]) -> Bool {
+  trail.size > 0
+    and (every index in trail { index < @constraints.size })
+    and @constraints[trail[trail.size - 1]].leads_to() == @constraints[trail[0]].leads_from()
+    and (every at in 1..trail.size {
+      @constraints[trail[at - 1]].leads_to() == @constraints[trail[at]].leads_from()
+    })
+    and every a in 0..trail.size {
+      every b in 0..a {
+        @constraints[trail[a]].leads_from() != @constraints[trail[b]].leads_from()
+      }
+    }
 }

@@ -1,6 +1,8 @@
 // Works out each step's window, or finds a loop of constraints that contradict one another.
-import ./network { Limit }
-import ./plan { Constraint, Plan }
+part proofs/solver
+
+import ./network { Limit, Timing, is_by, is_settled, meets_all }
+import ./plan { Constraint, Plan, Schedule }
 
 // Days are counted from 1970-01-01, and a side that is none is open-ended.
 pub data Window { earliest: Int?, latest: Int? }
@@ -10,24 +12,99 @@ pub data Contradiction { trail: List<Size>, days_out: Int }
 
 pub type Answer = windows(List<Window>) | contradiction(Contradiction)
 
+// Any day at all, even one that's too far off for an Int.
+pub spec data Day { number: Int }
+
+pub spec fn Window.has(self, day: Int) -> Bool {
+  (if @earliest is some(earliest) { earliest <= day })
+    and if @latest is some(latest) { day <= latest }
+}
+
+pub spec fn is_workable(plan: Plan, step: Int, day: Int) -> Bool {
+  any schedule: Schedule {
+    schedule.works_for(plan) and schedule.days.get(step) == some(day)
+  }
+}
+
 pub fn solve(plan: Plan) -> Answer {
+  // A plan gets windows only if it can work, and a contradiction only if it can't.
+  claim if result is :windows(windows) {
+    windows.size == plan.steps.size and any schedule: Schedule { schedule.works_for(plan) }
+  }
+
+  claim if result is :contradiction(_) {
+    every schedule: Schedule { not schedule.works_for(plan) }
+  }
+
+  // Every day in a window belongs to some schedule that works.
+  claim if result is :windows(windows) {
+    every step, window in windows {
+      every day: Day {
+        if window.has(day.number) { is_workable(plan, step, day.number) }
+      }
+    }
+  }
+
+  // No schedule that works puts a step outside its window.
+  claim if result is :windows(windows) {
+    every schedule: Schedule {
+      if schedule.works_for(plan) {
+        every step, window in windows { window.has(schedule.days[step]) }
+      }
+    }
+  }
+
+  claim terminates
+
   // The network has a point for each step, and a last one for the day that dates count from.
   origin = plan.steps.size
   limits = plan.constraints.map(constraint => to_limit(constraint, origin))
+  prove translates(plan, limits)
 
   // Every point starts with a day, so that a loop is found even if no date leads to it.
   everywhere: List<Int?> = List.filled(origin + 1, some(0))
-  if network.tighten(limits, everywhere) is :stuck(trail) {
-    days_out = -trail.sum(index => limits[index].most)
-    return :contradiction(Contradiction { trail, days_out })
+  settled = match network.tighten(limits, everywhere) {
+    :settled(days) => days
+    :stuck(trail) => {
+      proof nothing_works(plan, limits, trail)
+      days_out = -trail.sum(index => limits[index].most)
+      return :contradiction(Contradiction { trail, days_out })
+    }
   }
 
-  latest = latest_days(limits, origin)
-  latest_in_reverse = latest_days(limits.map(limit => in_reverse(limit)), origin)
-  :windows(List.filled_by(origin, step => Window {
+  reversed = limits.map(limit => in_reverse(limit))
+  prove mirrors(limits, reversed)
+  spec example = from_origin(Timing { days: settled.map(day => day else 0) })
+  proof moves_to_origin(limits, Timing { days: settled.map(day => day else 0) })
+  proof works_backward(limits, reversed, example)
+  latest = latest_days(limits, origin, proof_only(example))
+  latest_in_reverse = latest_days(reversed, origin, proof_only(backward(example)))
+  windows = List.filled_by(origin, step => Window {
     earliest: latest_in_reverse[step].map(day => -day),
     latest: latest[step],
-  }))
+  })
+
+  proof timing_is_schedule(plan, limits, example)
+  prove every step, window in windows {
+    every day: Day {
+      if window.has(day.number) { is_workable(plan, step, day.number) }
+    }
+  } by {
+    can_take_day(plan, limits, reversed, example, latest, latest_in_reverse, step, day.number)
+  }
+
+  prove every schedule: Schedule {
+    if schedule.works_for(plan) {
+      every step, window in windows { window.has(schedule.days[step]) }
+    }
+  } by {
+    schedule_is_timing(plan, limits, schedule)
+    works_backward(limits, reversed, with_origin(schedule))
+    prove is_by(with_origin(schedule).days, latest)
+    prove is_by(backward(with_origin(schedule)).days, latest_in_reverse)
+  }
+
+  :windows(windows)
 }
 
 fn to_limit(constraint: Constraint, origin: Size) -> Limit {
@@ -43,10 +120,28 @@ fn in_reverse(limit: Limit) -> Limit {
   Limit { point: limit.base, base: limit.point, most: limit.most }
 }
 
-// Each point's latest day when `origin`, the last point, is on day 0.
-fn latest_days(limits: [Limit], origin: Size) -> List<Int?> {
+// Each point's latest day when `origin`, the last point, is on day 0. `example` shows that the
+// limits can be met.
+fn latest_days(limits: [Limit], origin: Size, example: ProofOnly<Timing>) -> List<Int?> {
+  proved require is_anchored(example, limits, origin)
+  claim is_frontier(result, limits, origin)
+  claim every timing: Timing {
+    if is_anchored(timing, limits, origin) { is_by(timing.days, result) }
+  }
+
+  claim terminates
+
   var start: List<Int?> = List.filled(origin + 1, none)
   start[origin] = 0
-  :settled(latest) = network.tighten(limits, start) else panic("the limits can all be met")
-  latest
+  match network.tighten(limits, start) {
+    :settled(latest) => {
+      prove is_by(example.days, start) and is_by(example.days, latest)
+      latest
+    }
+    :stuck(trail) => {
+      proof network.loop_is_unmet(limits, trail, example.days)
+      prove false
+      panic("the limits can all be met")
+    }
+  }
 }

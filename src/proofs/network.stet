@@ -105,3 +105,20 @@ proof fn leaves_room(limits: [Limit], trail: [Size], point: Int, point_count: In
     point_count,
   )
 }
+
+// If a chain's limits are met, its ends are no further apart than its total.
+proof fn chain_limits_its_ends(limits: [Limit], trail: [Size], days: [Int]) {
+  require trail.size > 0, is_chain(limits, trail), meets_all(days, limits)
+  claim days[limits[trail[0]].point]
+    <= days[limits[trail[trail.size - 1]].base] + total(limits, trail)
+  decreases trail.size
+
+  if trail.size > 1 { chain_limits_its_ends(limits, trail[..trail.size - 1], days) }
+}
+
+pub proof fn loop_is_unmet(limits: [Limit], trail: [Size], days: [Int]) {
+  require is_negative_loop(limits, trail)
+  claim not meets_all(days, limits)
+
+  if meets_all(days, limits) { chain_limits_its_ends(limits, trail, days) }
+}

@@ -1,0 +1,140 @@
+// Why the network's answers are the plan's, and why a window has no holes.
+part of solver
+
+// True if each limit says just what the plan's constraint at the same index does.
+spec fn translates(plan: Plan, limits: [Limit]) -> Bool {
+  limits.size == plan.constraints.size and every index, constraint in plan.constraints {
+    limits[index].point == (constraint.leads_from() else plan.steps.size)
+      and limits[index].base == (constraint.leads_to() else plan.steps.size)
+      and limits[index].most
+        == if constraint.side is :at_most { constraint.days } else { -constraint.days }
+  }
+}
+
+spec fn mirrors(limits: [Limit], reversed: [Limit]) -> Bool {
+  reversed.size == limits.size and every index, limit in limits {
+    reversed[index].point == limit.base
+      and reversed[index].base == limit.point
+      and reversed[index].most == limit.most
+  }
+}
+
+// True if the timing meets the limits, with `origin`, its last point, on day 0.
+spec fn is_anchored(timing: Timing, limits: [Limit], origin: Int) -> Bool {
+  origin >= 0
+    and timing.days.size == origin + 1
+    and timing.days[origin] == 0
+    and meets_all(timing.days, limits)
+}
+
+// True if these latest days leave every limit settled, with `origin`, the last point, on day 0.
+spec fn is_frontier(latest: [Int?], limits: [Limit], origin: Int) -> Bool {
+  origin >= 0
+    and latest.size == origin + 1
+    and latest[origin] == some(0)
+    and every limit in limits { is_settled(latest, limit) }
+}
+
+spec fn with_origin(schedule: Schedule) -> Timing { Timing { days: schedule.days + [0] } }
+
+spec fn without_origin(timing: Timing) -> Schedule {
+  Schedule { days: timing.days[..max(timing.days.size - 1, 0)] }
+}
+
+// The same timing, moved so that its last point is on day 0.
+spec fn from_origin(timing: Timing) -> Timing {
+  Timing { days: timing.days.map(day => day - (timing.days.last() else 0)) }
+}
+
+spec fn backward(timing: Timing) -> Timing { Timing { days: timing.days.map(day => -day) } }
+
+// Puts every point off by `delay` days, or until its latest day if that comes first.
+spec fn put_off(timing: Timing, latest: [Int?], delay: Int) -> Timing {
+  Timing {
+    days: range_list(0, timing.days.size)
+      .map(point => if 0 <= point < timing.days.size and point < latest.size {
+        if latest[point] is some(day) {
+          min(timing.days[point] + delay, day)
+        } else {
+          timing.days[point] + delay
+        }
+      } else {
+        0
+      }),
+  }
+}
+
+proof fn moves_to_origin(limits: [Limit], timing: Timing) {
+  require timing.days.size > 0, meets_all(timing.days, limits)
+  claim is_anchored(from_origin(timing), limits, timing.days.size - 1)
+}
+
+proof fn works_backward(limits: [Limit], reversed: [Limit], timing: Timing) {
+  require mirrors(limits, reversed), is_anchored(timing, limits, timing.days.size - 1)
+  claim is_anchored(backward(timing), reversed, timing.days.size - 1)
+}
+
+proof fn schedule_is_timing(plan: Plan, limits: [Limit], schedule: Schedule) {
+  require translates(plan, limits), schedule.works_for(plan)
+  claim is_anchored(with_origin(schedule), limits, plan.steps.size)
+}
+
+proof fn timing_is_schedule(plan: Plan, limits: [Limit], timing: Timing) {
+  require translates(plan, limits), is_anchored(timing, limits, plan.steps.size)
+  claim without_origin(timing).works_for(plan)
+}
+
+// The earlier of two timings that meet the limits meets them too.
+proof fn can_be_put_off(limits: [Limit], origin: Int, timing: Timing, latest: [Int?], delay: Int) {
+  require is_anchored(timing, limits, origin), is_frontier(latest, limits, origin), delay >= 0
+  claim is_anchored(put_off(timing, latest, delay), limits, origin)
+}
+
+// To put a step on any day of its window, take one schedule that works, and put it off or bring it
+// forward until the step is there.
+proof fn can_take_day(
+  plan: Plan,
+  limits: [Limit],
+  reversed: [Limit],
+  example: Timing,
+  latest: [Int?],
+  latest_in_reverse: [Int?],
+  step: Int,
+  day: Int,
+) {
+  require translates(plan, limits), mirrors(limits, reversed), 0 <= step < plan.steps.size
+  require is_anchored(example, limits, plan.steps.size)
+  require is_frontier(latest, limits, plan.steps.size)
+  require is_frontier(latest_in_reverse, reversed, plan.steps.size)
+  require if latest[step] is some(last) { day <= last }
+  require if latest_in_reverse[step] is some(last) { -day <= last }
+  claim is_workable(plan, step, day)
+
+  origin = plan.steps.size
+  delay = day - example.days[step]
+  if delay >= 0 {
+    later = put_off(example, latest, delay)
+    can_be_put_off(limits, origin, example, latest, delay)
+    timing_is_schedule(plan, limits, later)
+    prove without_origin(later).days[step] == day
+  } else {
+    earlier = put_off(backward(example), latest_in_reverse, -delay)
+    works_backward(limits, reversed, example)
+    can_be_put_off(reversed, origin, backward(example), latest_in_reverse, -delay)
+    works_backward(reversed, limits, earlier)
+    timing_is_schedule(plan, limits, backward(earlier))
+    prove without_origin(backward(earlier)).days[step] == day
+  }
+}
+
+proof fn nothing_works(plan: Plan, limits: [Limit], trail: [Size]) {
+  require translates(plan, limits), network.is_negative_loop(limits, trail)
+  claim every schedule: Schedule { not schedule.works_for(plan) }
+
+  prove every schedule: Schedule {
+    if schedule.works_for(plan) { false }
+  } by {
+    schedule_is_timing(plan, limits, schedule)
+    network.loop_is_unmet(limits, trail, with_origin(schedule).days)
+  }
+}
