@@ -26,6 +26,15 @@ pub spec fn is_workable(plan: Plan, step: Int, day: Int) -> Bool {
   }
 }
 
+pub spec fn is_least_miss(plan: Plan, trail: [Size], days: Int) -> Bool {
+  (every schedule: Schedule {
+    if schedule.days.size == plan.steps.size { schedule.total_miss(plan, trail) >= days }
+  })
+    and any schedule: Schedule {
+      schedule.days.size == plan.steps.size and schedule.total_miss(plan, trail) == days
+    }
+}
+
 pub fn solve(plan: Plan) -> Answer {
   // A plan gets windows only if it can work, and a contradiction only if it can't.
   claim if result is :windows(windows) {
@@ -54,6 +63,12 @@ pub fn solve(plan: Plan) -> Answer {
     }
   }
 
+  // A contradiction is one loop of the plan's constraints. Every schedule misses them by at least
+  // the days that it gives, and some schedule misses them by no more.
+  claim if result is :contradiction(Contradiction { trail, days_out }) {
+    plan.has_loop(trail) and days_out > 0 and is_least_miss(plan, trail, days_out)
+  }
+
   claim terminates
 
   // The network has a point for each step, and a last one for the day that dates count from.
@@ -68,6 +83,9 @@ pub fn solve(plan: Plan) -> Answer {
     :stuck(trail) => {
       proof nothing_works(plan, limits, trail)
       days_out = -trail.sum(index => limits[index].most)
+      prove days_out == -network.total(limits, trail)
+      proof is_plans_loop(plan, limits, trail)
+      proof loop_is_out_by_its_total(plan, limits, trail)
       return :contradiction(Contradiction { trail, days_out })
     }
   }

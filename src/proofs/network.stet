@@ -122,3 +122,67 @@ pub proof fn loop_is_unmet(limits: [Limit], trail: [Size], days: [Int]) {
 
   if meets_all(days, limits) { chain_limits_its_ends(limits, trail, days) }
 }
+
+// The days by which the limits on a trail are overrun, all added up.
+pub spec fn overrun(limits: [Limit], trail: [Size], days: [Int]) -> Int {
+  trail.sum(index => if index < limits.size { overrun_of(limits[index], days) } else { 0 })
+}
+
+pub spec fn overrun_of(limit: Limit, days: [Int]) -> Int {
+  max((days.get(limit.point) else 0) - (days.get(limit.base) else 0) - limit.most, 0)
+}
+
+// A chain's ends can only be further apart than its total by as much as its limits are overrun.
+pub proof fn chain_is_overrun(limits: [Limit], trail: [Size], days: [Int]) {
+  require trail.size > 0, is_chain(limits, trail), is_within(limits, days.size)
+  claim days[limits[trail[0]].point] - days[limits[trail[trail.size - 1]].base]
+    <= total(limits, trail) + overrun(limits, trail, days)
+  decreases trail.size
+
+  if trail.size > 1 { chain_is_overrun(limits, trail[..trail.size - 1], days) }
+}
+
+// Puts each point on a trail as far from the first as the limits before it allow.
+pub spec fn stretched(limits: [Limit], trail: [Size], point_count: Int) -> Timing {
+  Timing {
+    days: range_list(0, point_count)
+      .map(
+        point => if trail.find_where(index => index < limits.size and limits[index].point == point)
+            is some(at) {
+          -total(limits, trail[..at])
+        } else {
+          0
+        }
+      ),
+  }
+}
+
+proof fn stretched_day(limits: [Limit], trail: [Size], point_count: Int, at: Int) {
+  require has_no_repeat(limits, trail), is_within(limits, point_count), 0 <= at < trail.size
+  claim stretched(limits, trail, point_count).days[limits[trail[at]].point]
+    == -total(limits, trail[..at])
+}
+
+// A loop that's stretched meets all of its limits but the last, which takes the whole shortfall.
+pub proof fn stretched_loop_is_overrun_by_its_total(
+  limits: [Limit],
+  trail: [Size],
+  point_count: Int,
+) {
+  require is_negative_loop(limits, trail), is_within(limits, point_count)
+  claim overrun(limits, trail, stretched(limits, trail, point_count).days) == -total(limits, trail)
+
+  days = stretched(limits, trail, point_count).days
+  last = trail.size - 1
+  prove every at in 0..last { overrun_of(limits[trail[at]], days) == 0 } by {
+    stretched_day(limits, trail, point_count, at)
+    stretched_day(limits, trail, point_count, at + 1)
+    prove total(limits, trail[..at + 1]) == total(limits, trail[..at]) + limits[trail[at]].most
+  }
+
+  prove overrun(limits, trail[..last], days) == 0
+  stretched_day(limits, trail, point_count, 0)
+  stretched_day(limits, trail, point_count, last)
+  prove total(limits, trail) == total(limits, trail[..last]) + limits[trail[last]].most
+  prove overrun_of(limits[trail[last]], days) == -total(limits, trail)
+}

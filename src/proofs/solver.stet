@@ -138,3 +138,38 @@ proof fn nothing_works(plan: Plan, limits: [Limit], trail: [Size]) {
     network.loop_is_unmet(limits, trail, with_origin(schedule).days)
   }
 }
+
+proof fn is_plans_loop(plan: Plan, limits: [Limit], trail: [Size]) {
+  require translates(plan, limits), network.is_negative_loop(limits, trail)
+  claim plan.has_loop(trail)
+}
+
+proof fn miss_is_overrun(plan: Plan, limits: [Limit], trail: [Size], timing: Timing) {
+  require translates(plan, limits), timing.days.size == plan.steps.size + 1
+  claim without_origin(from_origin(timing)).total_miss(plan, trail)
+    == network.overrun(limits, trail, timing.days)
+
+  prove every index, constraint in plan.constraints {
+    without_origin(from_origin(timing)).miss(constraint)
+      == network.overrun_of(limits[index], timing.days)
+  }
+}
+
+proof fn loop_is_out_by_its_total(plan: Plan, limits: [Limit], trail: [Size]) {
+  require translates(plan, limits), network.is_negative_loop(limits, trail)
+  claim is_least_miss(plan, trail, -network.total(limits, trail))
+
+  prove every schedule: Schedule {
+    if schedule.days.size == plan.steps.size {
+      schedule.total_miss(plan, trail) >= -network.total(limits, trail)
+    }
+  } by {
+    miss_is_overrun(plan, limits, trail, with_origin(schedule))
+    prove without_origin(from_origin(with_origin(schedule))).days == schedule.days
+    network.chain_is_overrun(limits, trail, with_origin(schedule).days)
+  }
+
+  best = network.stretched(limits, trail, plan.steps.size + 1)
+  network.stretched_loop_is_overrun_by_its_total(limits, trail, plan.steps.size + 1)
+  miss_is_overrun(plan, limits, trail, best)
+}
