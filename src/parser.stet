@@ -1,0 +1,136 @@
+// Reads a plan, each of whose lines is blank, a # comment, or one of these:
+//
+//   step NAME
+//   gap NAME -> NAME: 9 days | 9 to 10 days | at least 9 days | at most 10 days
+//   date NAME: DATE | DATE to DATE | on or after DATE | on or before DATE
+import time
+import unicode
+import ./plan { Constraint, Days, Plan, max_days }
+
+pub data BadLine { line: Size, problem: Problem }
+
+pub type Problem =
+  | unknown_keyword
+  | bad_name
+  | bad_gap
+  | bad_date_line
+  | repeated_step(Text)
+  | unknown_step(Text)
+  | bad_days(Text)
+  | bad_date(Text)
+
+pub fn Problem.message(self) -> Text {
+  match self {
+    :unknown_keyword => "a line has to begin with step, gap, date or #"
+    :bad_name => `a step needs a name, with no ":" or "->" in it`
+    :bad_gap => `expected "gap STEP -> STEP:" and then "9 days", "9 to 10 days", "at least 9 days" or "at most 10 days"`
+    :bad_date_line => `expected "date STEP:" and then "DATE", "DATE to DATE", "on or after DATE" or "on or before DATE"`
+    :repeated_step(name) => "there is already a step called \"{name}\""
+    :unknown_step(name) => "no step called \"{name}\" is listed above this line"
+    :bad_days(word) => "\"{word}\" isn't a whole number of days from -{max_days} to {max_days}"
+    :bad_date(word) => "\"{word}\" isn't a real date, written like 2027-05-01"
+  }
+}
+
+// The part of the plan that has been read so far.
+type Draft {
+  steps: List<Text> = [],
+  step_by_key: Map<Text, Size> = Map(),
+  constraints: List<Constraint> = [],
+}
+
+type Range { fewest: Days?, most: Days? }
+
+pub fn parse(text: Str) -> Plan {
+  var draft = Draft {}
+
+  // A CR by itself ends a line too, or a comment could hide what an editor shows as the next line.
+  unified = text.replace("\r\n", "\n").replace("\r", "\n")
+  for index, written in unified.lines() {
+    line = index + 1
+    tidied = unicode.words(written).list().join(" ")
+    draft.add_line(line, tidied) catch problem { fail BadLine { line, problem } }
+  }
+
+  Plan { steps: draft.steps, constraints: draft.constraints }
+}
+
+// `text` has one space between its words, and none around them.
+fn Draft.add_line(edit self, line: Size, text: Str) {
+  if text.is_empty() or text.starts_with("#") { return }
+
+  (keyword, after) = text.cut(' ')
+  rest = after else ""
+  match keyword.lower_ascii() {
+    "step" => @add_step(rest)
+    "gap" => {
+      (names, some(days)) = rest.cut(':') else fail Problem.bad_gap
+      (since, some(step)) = names.cut_text("->") else fail Problem.bad_gap
+      @add_range(line, since: @find_step(since), step: @find_step(step), range: parse_gap(days))
+    }
+    "date" => {
+      (step, some(dates)) = rest.cut(':') else fail Problem.bad_date_line
+      @add_range(line, since: none, step: @find_step(step), range: parse_dates(dates))
+    }
+    else => fail Problem.unknown_keyword
+  }
+}
+
+fn Draft.add_step(edit self, name: Str) {
+  if name.is_blank() or name.has(':') or name.contains("->") { fail Problem.bad_name }
+  key = unicode.name_key(name)
+  if @step_by_key.has(key) { fail Problem.repeated_step(name) }
+  @step_by_key[key] = @steps.size
+  @steps.push(name)
+}
+
+fn Draft.find_step(self, name: Str) -> Size {
+  @step_by_key.get(unicode.name_key(name)) else fail Problem.unknown_step(name.trim())
+}
+
+fn Draft.add_range(edit self, line: Size, since: Size?, step: Size, range: Range) {
+  if range.fewest is some(days) {
+    @constraints.push(Constraint { line, step, side: :at_least, days, since })
+  }
+
+  if range.most is some(days) {
+    @constraints.push(Constraint { line, step, side: :at_most, days, since })
+  }
+}
+
+fn parse_gap(text: Str) -> Range {
+  lowered = text.lower_ascii()
+  match lowered.words().list() {
+    ["at", "least", fewest, "day" | "days"] => Range { fewest: parse_days(fewest), most: none }
+    ["at", "most", most, "day" | "days"] => Range { fewest: none, most: parse_days(most) }
+    [fewest, "to", most, "day" | "days"] => Range {
+      fewest: parse_days(fewest),
+      most: parse_days(most),
+    }
+    [days, "day" | "days"] => exactly(parse_days(days))
+    else => fail Problem.bad_gap
+  }
+}
+
+fn parse_dates(text: Str) -> Range {
+  lowered = text.lower_ascii()
+  match lowered.words().list() {
+    ["on", "or", "after", first] => Range { fewest: parse_date(first), most: none }
+    ["on", "or", "before", last] => Range { fewest: none, most: parse_date(last) }
+    [first, "to", last] => Range { fewest: parse_date(first), most: parse_date(last) }
+    [date] => exactly(parse_date(date))
+    else => fail Problem.bad_date_line
+  }
+}
+
+fn exactly(days: Days) -> Range { Range { fewest: days, most: days } }
+
+fn parse_days(word: Str) -> Days {
+  number = word.to_int() else fail Problem.bad_days(word)
+  Days.of(number) else fail Problem.bad_days(word)
+}
+
+fn parse_date(word: Str) -> Days {
+  date = time.Date.parse(word) else fail Problem.bad_date(word)
+  date.day_number()
+}

@@ -1,0 +1,84 @@
+import ./plan { Side }
+
+const may_first = 20_939  // 2027-05-01
+
+// The constraints that one line makes, as the third line of a plan with steps a and b.
+fn read_line(line: Str) -> List<Constraint> { parse("step a\nstep b\n{line}").constraints }
+
+fn b_after_a(side: Side, days: Days) -> Constraint {
+  Constraint { line: 3, step: 1, side, days, since: 0 }
+}
+
+fn b_dated(side: Side, days: Days) -> Constraint {
+  Constraint { line: 3, step: 1, side, days, since: none }
+}
+
+fn problem_in(line: Str) -> Problem? {
+  _ = read_line(line) catch bad {
+    expect bad.line == 3
+    return bad.problem
+  }
+
+  none
+}
+
+test "each form of gap" {
+  expect read_line("gap a -> b: 9 to 10 days") == [b_after_a(:at_least, 9), b_after_a(:at_most, 10)]
+  expect read_line("gap a -> b: 1 day") == [b_after_a(:at_least, 1), b_after_a(:at_most, 1)]
+  expect read_line("gap a -> b: at least -2 days") == [b_after_a(:at_least, -2)]
+  expect read_line("gap a -> b: at most 0 days") == [b_after_a(:at_most, 0)]
+  expect read_line("gap a -> b: at most 3652424 days") == [b_after_a(:at_most, max_days)]
+}
+
+test "each form of date" {
+  expect read_line("date b: 2027-05-01")
+    == [b_dated(:at_least, may_first), b_dated(:at_most, may_first)]
+  expect read_line("date b: 2027-05-01 to 2027-06-01")
+    == [b_dated(:at_least, may_first), b_dated(:at_most, may_first + 31)]
+  expect read_line("date b: on or after 1969-12-31") == [b_dated(:at_least, -1)]
+  expect read_line("date b: on or before 2027-05-01") == [b_dated(:at_most, may_first)]
+}
+
+test "a range that's backward is kept, for the solver to show as a contradiction" {
+  expect read_line("gap a -> b: 10 to 9 days") == [b_after_a(:at_least, 10), b_after_a(:at_most, 9)]
+}
+
+test "case and spacing don't matter, and a name keeps its first spelling" {
+  parsed = parse(
+    "\u{feff}Step  Hive #3\n\tSTEP éclosion \nGap hive\u{a0}#3->E\u{301}CLOSION :At Least 2 Days"
+  )
+  expect parsed.steps == ["Hive #3", "éclosion"]
+  expect parsed.constraints == [b_after_a(:at_least, 2)]
+}
+
+test "comments and blank lines are counted, however lines end" {
+  ending = each("\n", "\r\n", "\r")
+  parsed = parse(["  # step x", "step a", "", "date a: on or after 1970-01-02", ""].join(ending))
+  expect parsed.steps == ["a"]
+  expect parsed.constraints
+    == [Constraint { line: 4, step: 0, side: :at_least, days: 1, since: none }]
+}
+
+test "a step has to be listed once, before it's used" {
+  expect problem_in("step A") == :repeated_step("A")
+  expect problem_in("gap a -> c: 1 day\nstep c") == :unknown_step("c")
+  expect problem_in("gap c -> a: 1 day") == :unknown_step("c")
+  expect problem_in("gap a -> b -> a: 1 day") == :unknown_step("b -> a")
+  expect problem_in("date c: 2027-05-01") == :unknown_step("c")
+  expect problem_in(each("step", "step c: 2027-05-01", "step c -> d")) == :bad_name
+}
+
+test "a line that isn't understood is refused" {
+  expect problem_in(each("a -> b: 1 day", "steps c")) == :unknown_keyword
+  expect problem_in(each("gap", "gap a: 1 day", "gap a -> b 1 day")) == :bad_gap
+  range = each("", "9", "2 weeks", "9 to days", "at least 1 day at most 2 days", "1 day # why")
+  expect problem_in("gap a -> b: {range}") == :bad_gap
+  expect problem_in(each("date a", "date a:", "date a: after 2027-05-01")) == :bad_date_line
+}
+
+test "a number or a date that can't be is refused" {
+  days = each("1.5", "9-10", "ten", "3652425", "-3652425", "99999999999999999999")
+  expect problem_in("gap a -> b: {days} days") == :bad_days(days)
+  date = each("2027-02-29", "2027-13-01", "2027-5-1", "01/05/2027", "10000-01-01")
+  expect problem_in("date a: {date}") == :bad_date(date)
+}
