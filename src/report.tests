@@ -1,0 +1,49 @@
+import zone
+import ./parser
+
+test "a date is written as the calendar has it" (day: time.DayNumber) {
+  expect date_text(day) == zone.format("%a %Y-%m-%d", time.Date.from_day_number(day).start_of_day())
+}
+
+test "a date outside the years 0 to 9999 is still exact" {
+  expect date_text(2_932_896) == "Fri 9999-12-31"
+  expect date_text(2_932_897) == "Sat +10000-01-01"
+  expect date_text(-719_528) == "Sat 0000-01-01"
+  expect date_text(-719_529) == "Fri -0001-12-31"
+}
+
+test "the table has a row for each step, and no name can upset the terminal" {
+  plan = Plan { steps: ["éclosion", "a\u{1b}b"], constraints: [] }
+  windows = [Window { earliest: 0, latest: none }, Window { earliest: none, latest: 59 }]
+  expect windows_table(plan, windows) == """
+    Step      Earliest        Latest
+    éclosion  Thu 1970-01-01  open-ended
+    a\u{fffd}b       open-ended      Sun 1970-03-01
+
+    """
+}
+
+test "a loop reads forward from its earliest date, wherever the solver began it" {
+  plan = parser.parse("""
+    step a
+    step b
+    step c
+    gap a -> b: at least 9 days
+    gap c -> b: at most 1 day
+    date c: on or before 2027-05-08
+    date a: on or after 2027-05-01
+    """)
+  first = each(0..4)
+  trail: List<Size> = List.filled_by(4, at => (first + at) % 4)
+  expect contradiction_text(plan, Contradiction { trail, days_out: 1 }) == """
+    This plan can't work. This loop of constraints is out by 1 day:
+
+    line 7  a is on or after Sat 2027-05-01
+    line 4  b is at least 9 days after a
+    line 5  b is at most 1 day after c
+    line 6  c is on or before Sat 2027-05-08
+
+    To mend this loop, loosen it by 1 day in all.
+
+    """
+}
