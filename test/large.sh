@@ -1,0 +1,19 @@
+#!/bin/sh
+# Runs a chain of 5,000 steps, listed last gap first, which makes the solver take the most rounds.
+set -eu
+
+awk 'BEGIN {
+  for (n = 0; n < 5000; n++) print "step s" n
+  for (n = 4999; n > 0; n--) print "gap s" (n - 1) " -> s" n ": 1 to 2 days"
+  print "date s0: 2027-01-01"
+}' > plan
+"$PROGRAM" plan > out
+[ "$(wc -l < out)" -eq 5001 ]
+[ "$(tail -n 1 out)" = 's4999  Sat 2040-09-08  Sun 2054-05-17' ]
+
+echo 'date s4999: on or before 2040-09-07' >> plan
+code=0
+"$PROGRAM" plan > out || code=$?
+[ "$code" -eq 1 ]
+grep -qF 'out by 1 day:' out
+[ "$(grep -c '^line ' out)" -eq 5001 ]
