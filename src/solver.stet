@@ -158,7 +158,7 @@ fn latest_days(limits: [Limit], origin: Size, example: ProofOnly<Timing>) -> Lis
     }
     :stuck(trail) => {
       proof network.loop_is_unmet(limits, trail, example.days)
-      prove false
+      prove false  // The panic below can't be reached.
       panic("the limits can all be met")
     }
   }
