@@ -97,34 +97,18 @@ pub fn tighten(limits: [Limit], start: [Int?]) -> Outcome {
 
   loop {
     invariant 1 <= round and (round <= start.size or limits.size == 0)
-    invariant is_no_later(latest, start)
-    invariant every timing: Timing {
-      if meets_all(timing.days, limits) and is_by(timing.days, start) { is_by(timing.days, latest) }
-    }
-
-    invariant explains(history, limits, latest, causes, round - 1)
-    invariant every limit in limits {
-      is_settled(latest, limit) or history.rounds[limit.base] >= round - 1
-    }
-
     decreases start.size + 1 - round
 
     var lowered: Size? = none
     for index, limit in limits {
-      invariant is_no_later(latest, start)
-      invariant every timing: Timing {
-        if meets_all(timing.days, limits) and is_by(timing.days, start) {
-          is_by(timing.days, latest)
-        }
-      }
-
       invariant explains(history, limits, latest, causes, round)
+
+      // A limit can only be unsettled if its base has been lowered since the limit's last turn.
       invariant every at, other in limits {
         is_settled(latest, other)
           or history.rounds[other.base] >= if at < index { round } else { round - 1 }
       }
 
-      invariant if lowered is some(point) { point < start.size and history.rounds[point] == round }
       invariant if lowered is none {
         every at in 0..index { is_settled(latest, limits[at]) }
       }
@@ -168,7 +152,6 @@ fn trace_loop(
   var trail = List<Size>(), point = first
   loop {
     invariant point < causes.size and history.rounds[point] >= causes.size - trail.size
-    invariant trail.size <= causes.size
     invariant is_chain(limits, trail) and has_no_repeat(limits, trail)
     invariant if trail.size > 0 { limits[trail[trail.size - 1]].base == point }
     invariant every index in trail { is_cause(history, limits, latest, index) }

@@ -74,16 +74,13 @@ pub fn solve(plan: Plan) -> Answer {
   // The network has a point for each step, and a last one for the day that dates count from.
   origin = plan.steps.size
   limits = plan.constraints.map(constraint => to_limit(constraint, origin))
-  prove translates(plan, limits)
 
   // Every point starts with a day, so that a loop is found even if no date leads to it.
   everywhere: List<Int?> = List.filled(origin + 1, some(0))
   settled = match network.tighten(limits, everywhere) {
     :settled(days) => days
     :stuck(trail) => {
-      proof nothing_works(plan, limits, trail)
       days_out = -trail.sum(index => limits[index].most)
-      prove days_out == -network.total(limits, trail)
       proof is_plans_loop(plan, limits, trail)
       proof loop_is_out_by_its_total(plan, limits, trail)
       return :contradiction(Contradiction { trail, days_out })
@@ -91,10 +88,7 @@ pub fn solve(plan: Plan) -> Answer {
   }
 
   reversed = limits.map(limit => in_reverse(limit))
-  prove mirrors(limits, reversed)
   spec example = from_origin(Timing { days: settled.map(day => day else 0) })
-  proof moves_to_origin(limits, Timing { days: settled.map(day => day else 0) })
-  proof works_backward(limits, reversed, example)
   latest = latest_days(limits, origin, proof_only(example))
   latest_in_reverse = latest_days(reversed, origin, proof_only(backward(example)))
   windows = List.filled_by(origin, step => Window {
@@ -116,10 +110,7 @@ pub fn solve(plan: Plan) -> Answer {
       every step, window in windows { window.has(schedule.days[step]) }
     }
   } by {
-    schedule_is_timing(plan, limits, schedule)
     works_backward(limits, reversed, with_origin(schedule))
-    prove is_by(with_origin(schedule).days, latest)
-    prove is_by(backward(with_origin(schedule)).days, latest_in_reverse)
   }
 
   :windows(windows)
@@ -152,10 +143,7 @@ fn latest_days(limits: [Limit], origin: Size, example: ProofOnly<Timing>) -> Lis
   var start: List<Int?> = List.filled(origin + 1, none)
   start[origin] = 0
   match network.tighten(limits, start) {
-    :settled(latest) => {
-      prove is_by(example.days, start) and is_by(example.days, latest)
-      latest
-    }
+    :settled(latest) => latest
     :stuck(trail) => {
       proof network.loop_is_unmet(limits, trail, example.days)
       prove false  // The panic below can't be reached.

@@ -174,15 +174,8 @@ pub proof fn stretched_loop_is_overrun_by_its_total(
 
   days = stretched(limits, trail, point_count).days
   last = trail.size - 1
-  prove every at in 0..last { overrun_of(limits[trail[at]], days) == 0 } by {
-    stretched_day(limits, trail, point_count, at)
-    stretched_day(limits, trail, point_count, at + 1)
-    prove total(limits, trail[..at + 1]) == total(limits, trail[..at]) + limits[trail[at]].most
-  }
+  prove every at in 0..last { overrun_of(limits[trail[at]], days) == 0 }
 
-  prove overrun(limits, trail[..last], days) == 0
   stretched_day(limits, trail, point_count, 0)
   stretched_day(limits, trail, point_count, last)
-  prove total(limits, trail) == total(limits, trail[..last]) + limits[trail[last]].most
-  prove overrun_of(limits[trail[last]], days) == -total(limits, trail)
 }

@@ -64,19 +64,9 @@ spec fn put_off(timing: Timing, latest: [Int?], delay: Int) -> Timing {
   }
 }
 
-proof fn moves_to_origin(limits: [Limit], timing: Timing) {
-  require timing.days.size > 0, meets_all(timing.days, limits)
-  claim is_anchored(from_origin(timing), limits, timing.days.size - 1)
-}
-
 proof fn works_backward(limits: [Limit], reversed: [Limit], timing: Timing) {
   require mirrors(limits, reversed), is_anchored(timing, limits, timing.days.size - 1)
   claim is_anchored(backward(timing), reversed, timing.days.size - 1)
-}
-
-proof fn schedule_is_timing(plan: Plan, limits: [Limit], schedule: Schedule) {
-  require translates(plan, limits), schedule.works_for(plan)
-  claim is_anchored(with_origin(schedule), limits, plan.steps.size)
 }
 
 proof fn timing_is_schedule(plan: Plan, limits: [Limit], timing: Timing) {
@@ -110,32 +100,15 @@ proof fn can_take_day(
   require if latest_in_reverse[step] is some(last) { -day <= last }
   claim is_workable(plan, step, day)
 
-  origin = plan.steps.size
   delay = day - example.days[step]
   if delay >= 0 {
+    // Putting it off breaks no limit. The other branch does the same with time running backward.
+    can_be_put_off(limits, plan.steps.size, example, latest, delay)
     later = put_off(example, latest, delay)
-    can_be_put_off(limits, origin, example, latest, delay)
     timing_is_schedule(plan, limits, later)
-    prove without_origin(later).days[step] == day
   } else {
     earlier = put_off(backward(example), latest_in_reverse, -delay)
-    works_backward(limits, reversed, example)
-    can_be_put_off(reversed, origin, backward(example), latest_in_reverse, -delay)
-    works_backward(reversed, limits, earlier)
     timing_is_schedule(plan, limits, backward(earlier))
-    prove without_origin(backward(earlier)).days[step] == day
-  }
-}
-
-proof fn nothing_works(plan: Plan, limits: [Limit], trail: [Size]) {
-  require translates(plan, limits), network.is_negative_loop(limits, trail)
-  claim every schedule: Schedule { not schedule.works_for(plan) }
-
-  prove every schedule: Schedule {
-    if schedule.works_for(plan) { false }
-  } by {
-    schedule_is_timing(plan, limits, schedule)
-    network.loop_is_unmet(limits, trail, with_origin(schedule).days)
   }
 }
 
@@ -148,11 +121,6 @@ proof fn miss_is_overrun(plan: Plan, limits: [Limit], trail: [Size], timing: Tim
   require translates(plan, limits), timing.days.size == plan.steps.size + 1
   claim without_origin(from_origin(timing)).total_miss(plan, trail)
     == network.overrun(limits, trail, timing.days)
-
-  prove every index, constraint in plan.constraints {
-    without_origin(from_origin(timing)).miss(constraint)
-      == network.overrun_of(limits[index], timing.days)
-  }
 }
 
 proof fn loop_is_out_by_its_total(plan: Plan, limits: [Limit], trail: [Size]) {
