@@ -11,3 +11,11 @@
 4. I get windows if my plan can work, and a contradiction if it can't.
 5. A contradiction is one loop of my own constraints, and it's out by just the number of days shown.
 6. No line of my plan is skipped or guessed at. A line that can't be understood, or a misspelled step, stops the run.
+
+## Other rules
+- Case, spacing and the way an accent was typed don't matter in a name, and case doesn't in the other words. A step is printed as its `step` line spells it, in the order of those lines.
+- A step can be listed only once. Several gaps or dates for the same steps all apply.
+- A backward range, such as `10 to 9 days`, is a contradiction and not a mistake in the file. A gap from a step to itself is allowed, and is a contradiction unless it allows 0 days.
+- A loop is printed from its "on or after" date, or if it has none, from the first of its "at least" gaps in the file. Only the side of a range that's part of the loop is shown.
+- Dates in a plan have years from 0000 to 9999, and a gap is at most 3,652,424 days either way, which is the length of that calendar. A window that runs outside it is still exact, as in `+10000-01-01` or `-0001-12-31`.
+- A plan is UTF-8 text with at least one step. Its lines may end with LF, CR LF or CR. Only its first mistake is reported.
