@@ -74,6 +74,8 @@ test "a plan that can't be read gets a reason, and no windows" with scenarios {
     expect run_command("", input: "# nothing yet\n") == refused("the plan has no steps")
     expect run_command("", input: "step graft\n\ndate garft: 2027-05-01")
       == refused("line 3: no step called \"garft\" is listed above this line")
+    expect run_command("", input: "step graft\ndate graft: 1 May 2027").stderr
+      .contains("like 2027-05-01")
     write_file("latin1", concat(["step ", [u8(0xe9)]]))
     expect run_command("latin1") == refused("the plan isn't UTF-8 text")
   })

@@ -24,7 +24,7 @@ pub fn Problem.message(self) -> Text {
     :unknown_keyword => "a line has to begin with step, gap, date or #"
     :bad_name => `a step needs a name, with no ":" or "->" in it`
     :bad_gap => `expected "gap STEP -> STEP:" and then "9 days", "9 to 10 days", "at least 9 days" or "at most 10 days"`
-    :bad_date_line => `expected "date STEP:" and then "DATE", "DATE to DATE", "on or after DATE" or "on or before DATE"`
+    :bad_date_line => `expected "date STEP:" and then "DATE", "DATE to DATE", "on or after DATE" or "on or before DATE", with dates like 2027-05-01`
     :repeated_step(name) => "there is already a step called \"{name}\""
     :unknown_step(name) => "no step called \"{name}\" is listed above this line"
     :bad_days(word) => "\"{word}\" isn't a whole number of days from -{max_days} to {max_days}"
