@@ -18,4 +18,4 @@
 - A backward range, such as `10 to 9 days`, is a contradiction and not a mistake in the file. A gap from a step to itself is allowed, and is a contradiction unless it allows 0 days.
 - A loop is printed from its "on or after" date, or if it has none, from the first of its "at least" gaps in the file. Only the side of a range that's part of the loop is shown.
 - Dates in a plan have years from 0000 to 9999, and a gap is at most 3,652,424 days either way, which is the length of that calendar. A window that runs outside it is still exact, as in `+10000-01-01` or `-0001-12-31`.
-- A plan is UTF-8 text with at least one step. Its lines may end with LF, CR LF or CR. Only its first mistake is reported.
+- A plan is UTF-8 text with at least one step. A line ends at any of Unicode's line breaks: LF, CR LF, CR, VT, FF, U+0085, U+2028 or U+2029. Each counts in line numbers. Only its first mistake is reported.

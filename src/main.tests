@@ -68,6 +68,15 @@ test "a line can contradict itself" with scenarios {
   })
 }
 
+test "a comment can't hide the date after it" with scenarios {
+  ending = each("\u{85}", "\u{2028}")
+  with_tool(() => {
+    stdout = "Step  Earliest        Latest\na     Sat 2027-05-01  Sat 2027-05-01\n"
+    input = "step a\n# note{ending}date a: 2027-05-01\n"
+    expect run_command("", input: input) == CommandResult { stdout }
+  })
+}
+
 test "a plan that can't be read gets a reason, and no windows" with scenarios {
   with_tool(() => {
     expect run_command("x") == refused("\"x\": no such file or folder")

@@ -5,7 +5,10 @@
 //   date NAME: DATE | DATE to DATE | on or after DATE | on or before DATE
 import time
 import unicode
+import ./lines
 import ./plan { Constraint, Days, Plan, max_days }
+
+const byte_order_mark = "\u{feff}"
 
 pub data BadLine { line: Size, problem: Problem }
 
@@ -43,10 +46,7 @@ type Range { fewest: Days?, most: Days? }
 
 pub fn parse(text: Str) -> Plan {
   var draft = Draft {}
-
-  // A CR by itself ends a line too, or a comment could hide what an editor shows as the next line.
-  unified = text.replace("\r\n", "\n").replace("\r", "\n")
-  for index, written in unified.lines() {
+  for index, written in lines.split(text.trim_prefix(byte_order_mark)) {
     line = index + 1
     tidied = unicode.words(written).list().join(" ")
     draft.add_line(line, tidied) catch problem { fail BadLine { line, problem } }

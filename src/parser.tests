@@ -52,7 +52,7 @@ test "case and spacing don't matter, and a name keeps its first spelling" {
 }
 
 test "comments and blank lines are counted, however lines end" {
-  ending = each("\n", "\r\n", "\r")
+  ending = each("\n", "\r\n", "\r", "\u{b}", "\u{c}", "\u{85}", "\u{2028}", "\u{2029}")
   parsed = parse(["  # step x", "step a", "", "date a: on or after 1970-01-02", ""].join(ending))
   expect parsed.steps == ["a"]
   expect parsed.constraints
