@@ -47,10 +47,8 @@ A negative number of days means before. With no date at all, every step is open-
 
 These are proved of the solver (`solve` in src/solver.stet), for every plan, with dates as day numbers:
 - Every day in a window belongs to some schedule that meets all the constraints, and no such schedule puts a step outside its window. So a side is open-ended just when nothing limits it.
-- It gives windows only if the plan can work, and a contradiction only if it can't. It never runs forever.
+- It gives windows only if the plan can work, and a contradiction only if it can't. It always gives one or the other: it never crashes, overflows or runs forever.
 - A contradiction is one loop of the plan's constraints, which visits no step twice. Its number of days is the least by which any schedule misses those constraints in all.
-
-That the solver doesn't crash is only tested. Its sums are checked for overflow at run time.
 
 Reading the plan, turning dates into day numbers and back, and writing the answer are only tested. The tests include a search of every schedule for small plans, and a separate solver that checks the built program's output on 600 random ones.
 

@@ -2,8 +2,10 @@
 // It knows nothing about steps or dates: points are indexes, and days are numbers.
 part proofs/network
 
+import ./plan { Days, max_days, max_steps }
+
 // `point` is at most `most` days after `base`.
-pub data Limit { point: Size, base: Size, most: Int }
+pub data Limit { point: Size, base: Size, most: Days }
 
 pub type Outcome =
   | settled(List<Int?>)  // each point's latest day, or none if nothing limits it
@@ -66,10 +68,21 @@ pub spec fn is_negative_loop(limits: [Limit], trail: [Size]) -> Bool {
     and total(limits, trail) < 0
 }
 
+// True if no day is further from day 0 than a chain of limits through every point can reach.
+pub spec fn is_in_reach(latest: [Int?]) -> Bool {
+  every point in 0..latest.size {
+    if latest[point] is some(day) { -latest.size * max_days <= day <= latest.size * max_days }
+  }
+}
+
 // Lowers each point's latest day from `start` until every limit is met (Bellman-Ford). It takes
 // points × limits steps at worst.
 pub fn tighten(limits: [Limit], start: [Int?]) -> Outcome {
-  proved require is_within(limits, start.size)
+  proved require is_within(limits, start.size) and start.size <= max_steps + 1
+  proved require every first in start {
+    if first is some(day) { 0 <= day <= max_days }
+  }
+
   claim if result is :settled(latest) {
     is_no_later(latest, start) and every limit in limits { is_settled(latest, limit) }
   }
@@ -81,10 +94,15 @@ pub fn tighten(limits: [Limit], start: [Int?]) -> Outcome {
     }
   }
 
-  claim if result is :stuck(trail) { is_negative_loop(limits, trail) }
+  claim if result is :settled(latest) { is_in_reach(latest) }
+  claim if result is :stuck(trail) { is_negative_loop(limits, trail) and trail.size <= start.size }
+  claim never panics
   claim terminates
 
   var latest = copy start
+
+  // Only a loop can take a day below this. The search stops there, before a sum can overflow.
+  floor = -start.size * max_days
 
   // The limit that last lowered each point.
   var causes: List<Size?> = List.filled(start.size, none)
@@ -102,6 +120,12 @@ pub fn tighten(limits: [Limit], start: [Int?]) -> Outcome {
     var lowered: Size? = none
     for index, limit in limits {
       invariant explains(history, limits, latest, causes, round)
+      invariant is_in_reach(latest) and starts_from_zero(history, latest)
+
+      // A point's first day is at most one limit later than a day that another point already has.
+      invariant every point in 0..latest.size {
+        if latest[point] is some(day) { day <= latest.count(each => each is not none) * max_days }
+      }
 
       // A limit can only be unsettled if its base has been lowered since the limit's last turn.
       invariant every at, other in limits {
@@ -109,6 +133,7 @@ pub fn tighten(limits: [Limit], start: [Int?]) -> Outcome {
           or history.rounds[other.base] >= if at < index { round } else { round - 1 }
       }
 
+      invariant if lowered is some(point) { point < latest.size and history.rounds[point] == round }
       invariant if lowered is none {
         every at in 0..index { is_settled(latest, limits[at]) }
       }
@@ -121,13 +146,23 @@ pub fn tighten(limits: [Limit], start: [Int?]) -> Outcome {
       causes[limit.point] = index
       lowered = limit.point
       spec history = history.after_lowering(limit.point, round)
+      if allowed < floor { break }
     }
 
     point = lowered else return :settled(latest)
 
     // A chain of causes that is as long as there are points has to visit one of them twice.
-    if round == start.size {
-      return :stuck(trace_loop(limits, causes, point, proof_only(latest), proof_only(history)))
+    if round == start.size or (latest[point] is some(day) and day < floor) {
+      return :stuck(
+        trace_loop(
+          limits,
+          causes,
+          point,
+          proof_only(latest),
+          proof_only(history),
+          proof_only(round),
+        )
+      )
     }
 
     round += 1
@@ -142,16 +177,19 @@ fn trace_loop(
   first: Size,
   latest: ProofOnly<List<Int?>>,
   history: ProofOnly<History>,
+  round: ProofOnly<Int>,
 ) -> List<Size> {
-  proved require explains(history, limits, latest, causes, causes.size)
-  proved require first < causes.size and history.rounds[first] == causes.size
-  claim is_negative_loop(limits, result)
+  proved require explains(history, limits, latest, causes, round)
+  proved require starts_from_zero(history, latest)
+  proved require has_causes(history, latest, first, causes.size)
+  claim is_negative_loop(limits, result) and result.size <= causes.size
   claim never panics
   claim terminates
 
   var trail = List<Size>(), point = first
   loop {
-    invariant point < causes.size and history.rounds[point] >= causes.size - trail.size
+    invariant has_causes(history, latest, point, causes.size - trail.size)
+      and trail.size <= causes.size
     invariant is_chain(limits, trail) and has_no_repeat(limits, trail)
     invariant if trail.size > 0 { limits[trail[trail.size - 1]].base == point }
     invariant every index in trail { is_cause(history, limits, latest, index) }
@@ -163,7 +201,7 @@ fn trace_loop(
     }
 
     proof leaves_room(limits, trail, point, causes.size)
-    cause = causes[point] else panic("a point that's lowered in the last round leads to a loop")
+    cause = causes[point] else panic("a point that's lowered so late or so far leads to a loop")
     trail.push(cause)
     point = limits[cause].base
   }

@@ -1,4 +1,4 @@
-fn limit(point: Size, base: Size, most: Int) -> Limit { Limit { point, base, most } }
+fn limit(point: Size, base: Size, most: Days) -> Limit { Limit { point, base, most } }
 
 test "limits add up along a chain, whatever their order" {
   expect tighten([limit(1, 0, 5), limit(2, 1, -2)], [10, none, none]) == :settled([10, 15, 13])
@@ -25,3 +25,13 @@ test "a loop is returned without the limits that only hang from it" {
 }
 
 test "a point can contradict itself" { expect tighten([limit(0, 0, -1)], [0]) == :stuck([0]) }
+
+test "a chain of the longest limits isn't taken for a loop" {
+  limits = [limit(2, 1, -max_days), limit(1, 0, -max_days)]
+  expect tighten(limits, [0, 0, 0]) == :settled([0, -max_days, -2 * max_days])
+}
+
+test "a loop is found in the first round if it takes a day lower than any chain could" {
+  limits = List.filled(4, limit(0, 0, -max_days)) + [limit(1, 1, -1)]
+  expect tighten(limits, [0, 0, 0]) == :stuck([3])
+}

@@ -3,6 +3,9 @@
 // No two dates from 0000-01-01 to 9999-12-31 are further apart than this.
 pub const max_days = 3_652_424
 
+// This is as many as a Map can hold, and the parser keeps the steps' names in one.
+pub const max_steps = 4_294_967_295
+
 pub type Days = Int where -max_days <= it <= max_days
 pub type Side = at_least | at_most
 
@@ -11,7 +14,7 @@ pub type Side = at_least | at_most
 pub data Constraint { line: Size, step: Size, side: Side, days: Days, since: Size? }
 
 pub data Plan { steps: List<Text>, constraints: List<Constraint> }
-  where every constraint in constraints { constraint.is_among(steps.size) }
+  where steps.size <= max_steps, every constraint in constraints { constraint.is_among(steps.size) }
 
 pub fn Constraint.is_among(self, step_count: Size) -> Bool {
   @step < step_count and (@since is not some(since) or since < step_count)

@@ -2,7 +2,7 @@
 part proofs/solver
 
 import ./network { Limit, Timing, is_by, is_settled, meets_all }
-import ./plan { Constraint, Plan, Schedule }
+import ./plan { Constraint, Plan, Schedule, max_steps }
 
 // Days are counted from 1970-01-01, and a side that is none is open-ended.
 pub data Window { earliest: Int?, latest: Int? }
@@ -69,6 +69,7 @@ pub fn solve(plan: Plan) -> Answer {
     plan.has_loop(trail) and days_out > 0 and is_least_miss(plan, trail, days_out)
   }
 
+  claim never panics
   claim terminates
 
   // The network has a point for each step, and a last one for the day that dates count from.
@@ -132,12 +133,13 @@ fn in_reverse(limit: Limit) -> Limit {
 // Each point's latest day when `origin`, the last point, is on day 0. `example` shows that the
 // limits can be met.
 fn latest_days(limits: [Limit], origin: Size, example: ProofOnly<Timing>) -> List<Int?> {
-  proved require is_anchored(example, limits, origin)
-  claim is_frontier(result, limits, origin)
+  proved require is_anchored(example, limits, origin) and origin <= max_steps
+  claim is_frontier(result, limits, origin) and network.is_in_reach(result)
   claim every timing: Timing {
     if is_anchored(timing, limits, origin) { is_by(timing.days, result) }
   }
 
+  claim never panics
   claim terminates
 
   var start: List<Int?> = List.filled(origin + 1, none)

@@ -17,3 +17,14 @@ code=0
 [ "$code" -eq 1 ]
 grep -qF 'out by 1 day:' out
 [ "$(grep -c '^line ' out)" -eq 5001 ]
+
+# Going round these loops once for every step would overflow 64 bits.
+awk 'BEGIN {
+  for (n = 0; n < 1600000; n++) print "step " n
+  for (n = 0; n < 1600000; n++) print "gap 0 -> 0: at least 3652424 days"
+}' > plan
+code=0
+"$PROGRAM" plan > out || code=$?
+[ "$code" -eq 1 ]
+grep -qF 'out by 3652424 days:' out
+[ "$(grep -c '^line ' out)" -eq 1 ]

@@ -50,6 +50,21 @@ spec fn explains(
     }
 }
 
+// A point that hasn't been lowered is on day 0 or later, if it has a day at all.
+spec fn starts_from_zero(history: History, latest: [Int?]) -> Bool {
+  history.rounds.size == latest.size and every point in 0..latest.size {
+    if latest[point] is some(day) { history.rounds[point] > 0 or day >= 0 }
+  }
+}
+
+// Either of two reasons why the causes can be followed back `count` times from a point: each goes
+// back by at most one round, and up by at most `max_days`.
+spec fn has_causes(history: History, latest: [Int?], point: Int, count: Int) -> Bool {
+  0 <= point < latest.size
+    and point < history.rounds.size
+    and (history.rounds[point] >= count or (latest[point] is some(day) and day < -count * max_days))
+}
+
 proof fn lowering_is_explained(
   history: History,
   limits: [Limit],
