@@ -3,8 +3,8 @@
 //   step NAME
 //   gap NAME -> NAME: 9 days | 9 to 10 days | at least 9 days | at most 10 days
 //   date NAME: DATE | DATE to DATE | on or after DATE | on or before DATE
-import time
 import unicode
+import ./calendar
 import ./lines
 import ./plan { Constraint, Days, Plan, max_days }
 
@@ -130,7 +130,4 @@ fn parse_days(word: Str) -> Days {
   Days.of(number) else fail Problem.bad_days(word)
 }
 
-fn parse_date(word: Str) -> Days {
-  date = time.Date.parse(word) else fail Problem.bad_date(word)
-  date.day_number()
-}
+fn parse_date(word: Str) -> Days { calendar.parse_day(word) else fail Problem.bad_date(word) }

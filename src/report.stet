@@ -1,11 +1,8 @@
 // Puts the solver's answers into words.
-import time
 import unicode
+import ./calendar { date_text }
 import ./plan { Constraint, Plan }
 import ./solver { Contradiction, Window }
-
-const weekdays = ["Mon", "Tue", "Wed", "Thu", "Fri", "Sat", "Sun"]
-const days_in_400_years = 146_097
 
 pub fn windows_table(plan: Plan, windows: [Window]) -> Text {
   var rows: List<List<Text>> = [["Step", "Earliest", "Latest"]]
@@ -58,14 +55,4 @@ fn days_text(days: Int) -> Text {
 
 fn side_text(day: Int?) -> Text {
   if day is some(number) { date_text(number) } else { "open-ended" }
-}
-
-// Gaps can add up to a day outside a Date's years. The calendar repeats every 400 years, weekdays
-// and all, so any day is written by way of its twin in the 400 years from 1970.
-fn date_text(day: Int) -> Text {
-  twin = time.Date.from_day_number(day.floor_mod(days_in_400_years))
-  year = twin.year + 400 * day.floor_div(days_in_400_years)
-  sign = if year < 0 { "-" } else if year > 9999 { "+" } else { "" }
-  weekday = weekdays[twin.weekday() - 1]
-  "{weekday} {sign}{year.abs().zero_pad(4)}-{twin.month.zero_pad(2)}-{twin.day.zero_pad(2)}"
 }

@@ -1,16 +1,4 @@
-import zone
 import ./parser
-
-test "a date is written as the calendar has it" (day: time.DayNumber) {
-  expect date_text(day) == zone.format("%a %Y-%m-%d", time.Date.from_day_number(day).start_of_day())
-}
-
-test "a date outside the years 0 to 9999 is still exact" {
-  expect date_text(2_932_896) == "Fri 9999-12-31"
-  expect date_text(2_932_897) == "Sat +10000-01-01"
-  expect date_text(-719_528) == "Sat 0000-01-01"
-  expect date_text(-719_529) == "Fri -0001-12-31"
-}
 
 test "the table has a row for each step, and no name can upset the terminal" {
   plan = Plan { steps: ["éclosion", "a\u{1b}b"], constraints: [] }
