@@ -1,12 +1,19 @@
 // Puts the solver's answers into words.
+part wording
+
 import unicode
-import ./calendar { date_text }
+import ./calendar { date_text, shows_day }
 import ./plan { Constraint, Plan }
 import ./solver { Contradiction, Window }
 
 pub fn windows_table(plan: Plan, windows: [Window]) -> Text {
+  proved require windows.size == plan.steps.size
+  claim shows_windows(result, plan, windows)
+
   var rows: List<List<Text>> = [["Step", "Earliest", "Latest"]]
   for step, window in windows {
+    invariant lists_windows(rows, plan, windows[..step])
+
     rows.push([plan.steps[step], side_text(window.earliest), side_text(window.latest)])
   }
 
@@ -14,11 +21,21 @@ pub fn windows_table(plan: Plan, windows: [Window]) -> Text {
 }
 
 pub fn contradiction_text(plan: Plan, contradiction: Contradiction) -> Text {
+  proved require plan.has_loop(contradiction.trail)
+  claim shows_contradiction(result, plan, contradiction)
+
+  found = contradiction.trail.map(index => plan.constraints[index])
+  first = reading_start(found)
+  in_order = found[first..] + found[..first]
   var rows = List<List<Text>>()
-  for constraint in in_reading_order(contradiction.trail.map(index => plan.constraints[index])) {
+  for at, constraint in in_order {
+    invariant rows.size == at
+      and every earlier in 0..at { lists_constraint(rows[earlier], plan, in_order[earlier]) }
+
     rows.push(["line {constraint.line}", constraint_text(plan, constraint)])
   }
 
+  prove lists_loop(rows, plan, contradiction.trail[first..] + contradiction.trail[..first])
   days = days_text(contradiction.days_out)
   """
     This plan can't work. This loop of constraints is out by {days}:
@@ -29,16 +46,20 @@ pub fn contradiction_text(plan: Plan, contradiction: Contradiction) -> Text {
     """
 }
 
-// Turns a loop so that it begins with its earliest date, or if it has none, with the first of its
-// "at least" gaps in the file. From there it reads forward in time.
-fn in_reading_order(constraints: [Constraint]) -> List<Constraint> {
-  first = constraints.find_min_by(
-    each => (each.side is :at_most, each.since is not none, each.line)
-  ) else panic("a loop isn't empty")
-  constraints[first..] + constraints[..first]
+// A loop is shown from its earliest date, or if it has none, from the first of its "at least" gaps
+// in the file. From there it reads forward in time.
+fn reading_start(constraints: [Constraint]) -> Size {
+  proved require constraints.size > 0
+  claim result < constraints.size
+
+  constraints.find_min_by(each => (each.side is :at_most, each.since is not none, each.line))
+    else panic("a loop isn't empty")
 }
 
 fn constraint_text(plan: Plan, constraint: Constraint) -> Text {
+  proved require constraint.is_among(plan.steps.size)
+  claim states(result, plan, constraint)
+
   Constraint { step, side, days, since, .. } = constraint
   name = plan.steps[step]
   match (side, since) {
@@ -50,9 +71,13 @@ fn constraint_text(plan: Plan, constraint: Constraint) -> Text {
 }
 
 fn days_text(days: Int) -> Text {
-  if days.abs() == 1 { "{days} day" } else { "{days} days" }
+  claim result == in_days(days)
+
+  if days is 1 | -1 { "{days} day" } else { "{days} days" }
 }
 
 fn side_text(day: Int?) -> Text {
+  claim shows_side(result, day)
+
   if day is some(number) { date_text(number) } else { "open-ended" }
 }
