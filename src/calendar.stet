@@ -86,7 +86,7 @@ pub spec fn names_day(word: [u8], day: Int) -> Bool {
   }
 }
 
-pub fn parse_day(word: Str) -> Days? {
+pub fn parse_day(word: [u8]) -> Days? {
   claim if result is some(day) { names_day(word, day) }
   claim every day: Int {
     if names_day(word, day) { result is some(found) and found == day }

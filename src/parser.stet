@@ -3,6 +3,8 @@
 //   step NAME
 //   gap NAME -> NAME: 9 days | 9 to 10 days | at least 9 days | at most 10 days
 //   date NAME: DATE | DATE to DATE | on or after DATE | on or before DATE
+part grammar
+
 import unicode
 import ./calendar
 import ./lines
@@ -41,6 +43,14 @@ type Draft {
   step_by_key: Map<Text, Size> = Map(),
   constraints: List<Constraint> = [],
 }
+  claim @step_by_key.size == @steps.size
+  claim every key, step in @step_by_key { step < @steps.size and key == key_of(@steps[step]) }
+  claim every step, name in @steps {
+    any key, found in @step_by_key { key == key_of(name) and found == step }
+  }
+  claim every constraint in @constraints { constraint.is_among(@steps.size) }
+
+spec fn Draft.names(self) -> List<List<u8>> { @steps.map(step => step.bytes) }
 
 type Range { fewest: Days?, most: Days? }
 
@@ -48,15 +58,23 @@ pub fn parse(text: Str) -> Plan {
   var draft = Draft {}
   for index, written in lines.split(text.trim_prefix(byte_order_mark)) {
     line = index + 1
-    tidied = unicode.words(written).list().join(" ")
-    draft.add_line(line, tidied) catch problem { fail BadLine { line, problem } }
+    draft.add_line(line, tidied(written)) catch problem { fail BadLine { line, problem } }
   }
 
   Plan { steps: draft.steps, constraints: draft.constraints }
 }
 
+fn tidied(line: Str) -> Text { unicode.words(line).join(" ") }
+
 // `text` has one space between its words, and none around them.
 fn Draft.add_line(edit self, line: Size, text: Str) {
+  claim succeeds == (meaning((old self).names(), line, text) is not none)
+  claim if succeeds {
+    @names() == (old self).names() + steps_in([text.bytes])
+      and meaning((old self).names(), line, text) is some(added)
+      and @constraints == old @constraints + added
+  }
+
   if text.is_empty() or text.starts_with("#") { return }
 
   (keyword, after) = text.cut(' ')
@@ -77,6 +95,11 @@ fn Draft.add_line(edit self, line: Size, text: Str) {
 }
 
 fn Draft.add_step(edit self, name: Str) {
+  claim succeeds == (is_name(name) and (old self).names().all(step => key_of(step) != key_of(name)))
+  claim if succeeds {
+    @names() == (old self).names() + [name.bytes] and @constraints == old @constraints
+  }
+
   if name.is_blank() or name.has(':') or name.contains("->") { fail Problem.bad_name }
   key = unicode.name_key(name)
   if @step_by_key.has(key) { fail Problem.repeated_step(name) }
@@ -85,10 +108,19 @@ fn Draft.add_step(edit self, name: Str) {
 }
 
 fn Draft.find_step(self, name: Str) -> Size {
+  claim if succeeds {
+    step_called(@names(), name) == some(result) and result < @steps.size
+  } else {
+    step_called(@names(), name) is none
+  }
+
   @step_by_key.get(unicode.name_key(name)) else fail Problem.unknown_step(name.trim())
 }
 
 fn Draft.add_range(edit self, line: Size, since: Size?, step: Size, range: Range) {
+  proved require step < @steps.size and if since is some(other) { other < @steps.size }
+  claim @constraints == old @constraints + bounds(line, since, step, range) and @steps == old @steps
+
   if range.fewest is some(days) {
     @constraints.push(Constraint { line, step, side: :at_least, days, since })
   }
@@ -99,6 +131,8 @@ fn Draft.add_range(edit self, line: Size, since: Size?, step: Size, range: Range
 }
 
 fn parse_gap(text: Str) -> Range {
+  claim if succeeds { gap_in(text) == some(result) } else { gap_in(text) is none }
+
   lowered = text.lower_ascii()
   match lowered.words().list() {
     ["at", "least", fewest, "day" | "days"] => Range { fewest: parse_days(fewest), most: none }
@@ -113,6 +147,8 @@ fn parse_gap(text: Str) -> Range {
 }
 
 fn parse_dates(text: Str) -> Range {
+  claim if succeeds { dates_in(text) == some(result) } else { dates_in(text) is none }
+
   lowered = text.lower_ascii()
   match lowered.words().list() {
     ["on", "or", "after", first] => Range { fewest: parse_date(first), most: none }
@@ -126,8 +162,14 @@ fn parse_dates(text: Str) -> Range {
 fn exactly(days: Days) -> Range { Range { fewest: days, most: days } }
 
 fn parse_days(word: Str) -> Days {
+  claim if succeeds { days_in(word) == some(result) } else { days_in(word) is none }
+
   number = word.to_int() else fail Problem.bad_days(word)
   Days.of(number) else fail Problem.bad_days(word)
 }
 
-fn parse_date(word: Str) -> Days { calendar.parse_day(word) else fail Problem.bad_date(word) }
+fn parse_date(word: Str) -> Days {
+  claim if succeeds { date_in(word) == some(result) } else { date_in(word) is none }
+
+  calendar.parse_day(word) else fail Problem.bad_date(word)
+}

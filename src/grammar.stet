@@ -1,0 +1,143 @@
+// What a plan's lines mean, written apart from the parser so that it can be proved against this.
+// The unicode library says where the spaces are, and which names are the same.
+part of parser
+
+// The plan's lines, each with one space between its words and none around them.
+pub spec fn lines_in(text: [u8]) -> List<List<u8>> {
+  lines.lines_of(text.strip_prefix("\u{feff}") else text).map(line => tidy(line))
+}
+
+spec fn tidy(line: [u8]) -> [u8] {
+  opaque
+  if line.size <= 1 << 48 and line.utf8() is some(text) and tidied(text) returns _ {
+    tidied(text)
+  } else {
+    line
+  }
+}
+
+spec fn key_of(name: [u8]) -> [u8] {
+  opaque
+  if name.size <= 1 << 48 and name.utf8() is some(text) and unicode.name_key(text) returns _ {
+    unicode.name_key(text)
+  } else {
+    name
+  }
+}
+
+pub spec fn is_blank_or_comment(line: [u8]) -> Bool { line.size == 0 or line[0] == '#' }
+
+// The rest of a line that begins with this keyword, in any case, and a space.
+spec fn after_keyword(line: [u8], keyword: [u8]) -> [u8]? {
+  if line.size > keyword.size
+      and line[..keyword.size].lower_ascii() == keyword
+      and line[keyword.size] == ' ' {
+    line[keyword.size + 1..]
+  } else {
+    none
+  }
+}
+
+// The names on the `step` lines, in order.
+pub spec fn steps_in(plan_lines: [List<u8>]) -> List<List<u8>> {
+  plan_lines.filter_map(line => after_keyword(line, "step"))
+}
+
+spec fn is_name(name: [u8]) -> Bool {
+  not name.has(':')
+    and not name.contains("->")
+    and any code in utf8_chars(name) { not is_blank_char(code) }
+}
+
+spec fn step_called(steps: [List<u8>], name: [u8]) -> Size? {
+  Size.of(try steps.find_where(step => key_of(step) == key_of(name)))
+}
+
+// The constraints that a line makes, given the steps above it, or none if it can't be understood.
+spec fn meaning(steps: [List<u8>], number: Size, line: [u8]) -> List<Constraint>? {
+  if is_blank_or_comment(line) { return some([]) }
+  if after_keyword(line, "step") is some(name) {
+    return if is_name(name) and steps.all(step => key_of(step) != key_of(name)) {
+      some([])
+    } else {
+      none
+    }
+  }
+
+  if after_keyword(line, "date") is some(rest) {
+    colon = try rest.find(':')
+    return bounds(
+      number,
+      none,
+      try step_called(steps, rest[..colon]),
+      try dates_in(rest[colon + 1..]),
+    )
+  }
+
+  rest = try after_keyword(line, "gap")
+  colon = try rest.find(':')
+  names = rest[..colon]
+  arrow = try names.find_bytes("->")
+  since = try step_called(steps, names[..arrow])
+  bounds(number, since, try step_called(steps, names[arrow + 2..]), try gap_in(rest[colon + 1..]))
+}
+
+spec fn bounds(line: Size, since: Size?, step: Size, range: Range) -> List<Constraint> {
+  (if range.fewest is some(days) {
+    [Constraint { line, step, side: :at_least, days, since }]
+  } else {
+    []
+  })
+    + if range.most is some(days) {
+      [Constraint { line, step, side: :at_most, days, since }]
+    } else {
+      []
+    }
+}
+
+spec fn gap_in(text: [u8]) -> Range? {
+  words = text.lower_ascii().word_list()
+  unit = try words.last()
+  if unit != "day" and unit != "days" { return none }
+  if words.size == 2 {
+    return Range { fewest: try days_in(words[0]), most: try days_in(words[0]) }
+  }
+
+  if words.size != 4 { return none }
+  if words[0] == "at" and words[1] == "least" {
+    return Range { fewest: try days_in(words[2]), most: none }
+  }
+
+  if words[0] == "at" and words[1] == "most" {
+    return Range { fewest: none, most: try days_in(words[2]) }
+  }
+
+  if words[1] != "to" { return none }
+  Range { fewest: try days_in(words[0]), most: try days_in(words[2]) }
+}
+
+spec fn dates_in(text: [u8]) -> Range? {
+  words = text.lower_ascii().word_list()
+  if words.size == 1 {
+    return Range { fewest: try date_in(words[0]), most: try date_in(words[0]) }
+  }
+
+  if words.size == 3 and words[1] == "to" {
+    return Range { fewest: try date_in(words[0]), most: try date_in(words[2]) }
+  }
+
+  if words.size != 4 or words[0] != "on" or words[1] != "or" { return none }
+  if words[2] == "after" { return Range { fewest: try date_in(words[3]), most: none } }
+  if words[2] == "before" { return Range { fewest: none, most: try date_in(words[3]) } }
+  none
+}
+
+spec fn days_in(word: [u8]) -> Days? {
+  number = try parsed_int(word)
+  if -3_652_424 <= number <= 3_652_424 { number } else { none }
+}
+
+// `parse_day` has claims of its own, which say just what it gives for every word.
+spec fn date_in(word: [u8]) -> Days? {
+  if word.size == 10 { calendar.parse_day(word) } else { none }
+}
