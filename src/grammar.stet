@@ -9,8 +9,8 @@ pub spec fn lines_in(text: [u8]) -> List<List<u8>> {
 
 spec fn tidy(line: [u8]) -> [u8] {
   opaque
-  if line.size <= 1 << 48 and line.utf8() is some(text) and tidied(text) returns _ {
-    tidied(text)
+  if line.size <= 1 << 48 and line.utf8() is some(text) and unicode.words(text) returns _ {
+    unicode.words(text).map(word => word.bytes).join(" ")
   } else {
     line
   }
@@ -23,6 +23,12 @@ spec fn key_of(name: [u8]) -> [u8] {
   } else {
     name
   }
+}
+
+// True if the plan has the step that the line lists, or a constraint from the line.
+pub spec fn has_line(plan: Plan, number: Int, line: [u8]) -> Bool {
+  (after_keyword(line, "step") is some(name) and any step in plan.steps { step == name })
+    or any constraint in plan.constraints { constraint.line == number }
 }
 
 pub spec fn is_blank_or_comment(line: [u8]) -> Bool { line.size == 0 or line[0] == '#' }
@@ -53,8 +59,24 @@ spec fn step_called(steps: [List<u8>], name: [u8]) -> Size? {
   Size.of(try steps.find_where(step => key_of(step) == key_of(name)))
 }
 
+pub spec fn is_understood(plan_lines: [List<u8>], at: Int) -> Bool {
+  meaning_at(plan_lines, at) is not none
+}
+
+// The constraints that the first `count` lines make, in order.
+pub spec fn constraints_in(plan_lines: [List<u8>], count: Int) -> List<Constraint> {
+  opaque
+  range_list(0, count).flat_map(at => meaning_at(plan_lines, at) else [])
+}
+
+spec fn meaning_at(plan_lines: [List<u8>], at: Int) -> List<Constraint>? {
+  line = try plan_lines.get(at)
+  meaning(steps_in(plan_lines[..at]), try Size.of(at + 1), line)
+}
+
 // The constraints that a line makes, given the steps above it, or none if it can't be understood.
 spec fn meaning(steps: [List<u8>], number: Size, line: [u8]) -> List<Constraint>? {
+  opaque
   if is_blank_or_comment(line) { return some([]) }
   if after_keyword(line, "step") is some(name) {
     return if is_name(name) and steps.all(step => key_of(step) != key_of(name)) {

@@ -3,7 +3,7 @@
 //   step NAME
 //   gap NAME -> NAME: 9 days | 9 to 10 days | at least 9 days | at most 10 days
 //   date NAME: DATE | DATE to DATE | on or after DATE | on or before DATE
-part grammar
+part grammar, proofs/parser
 
 import unicode
 import ./calendar
@@ -55,22 +55,54 @@ spec fn Draft.names(self) -> List<List<u8>> { @steps.map(step => step.bytes) }
 type Range { fewest: Days?, most: Days? }
 
 pub fn parse(text: Str) -> Plan {
-  var draft = Draft {}
-  for index, written in lines.split(text.trim_prefix(byte_order_mark)) {
-    line = index + 1
-    draft.add_line(line, tidied(written)) catch problem { fail BadLine { line, problem } }
+  spec plan_lines = lines_in(text)
+
+  // A plan is read only if every line is understood, and then it has just what they say.
+  claim if succeeds {
+    (every at in 0..plan_lines.size { is_understood(plan_lines, at) })
+      and result.steps.map(step => step.bytes) == steps_in(plan_lines)
+      and result.constraints == constraints_in(plan_lines, plan_lines.size)
   }
 
+  // It's refused only for a line that isn't understood, and that's the first such line.
+  claim if fails BadLine { line, .. } {
+    1 <= line <= plan_lines.size
+      and not is_understood(plan_lines, line - 1)
+      and every at in 0..line - 1 { is_understood(plan_lines, at) }
+  }
+
+  // No line is skipped, whatever the grammar says.
+  claim if succeeds {
+    every at, line in plan_lines { is_blank_or_comment(line) or has_line(result, at + 1, line) }
+  }
+
+  claim never panics
+  claim terminates
+
+  var draft = Draft {}
+  for index, written in lines.split(text.trim_prefix(byte_order_mark)) {
+    invariant every at in 0..index { is_understood(plan_lines, at) }
+    invariant draft.names() == steps_in(plan_lines[..index])
+    invariant draft.constraints == constraints_in(plan_lines, index)
+
+    line = index + 1
+    tidied = unicode.words(written).join(" ")
+    prove tidied == tidy(written) by { unfold tidy(written) }
+    prove plan_lines[index] == tidied
+    prove meaning_at(plan_lines, index) == meaning(draft.names(), line, tidied)
+    proof one_more_line(plan_lines, index)
+    draft.add_line(line, tidied) catch problem { fail BadLine { line, problem } }
+  }
+
+  proof no_line_is_skipped(plan_lines, Plan { steps: draft.steps, constraints: draft.constraints })
   Plan { steps: draft.steps, constraints: draft.constraints }
 }
-
-fn tidied(line: Str) -> Text { unicode.words(line).join(" ") }
 
 // `text` has one space between its words, and none around them.
 fn Draft.add_line(edit self, line: Size, text: Str) {
   claim succeeds == (meaning((old self).names(), line, text) is not none)
   claim if succeeds {
-    @names() == (old self).names() + steps_in([text.bytes])
+    @names() == (old self).names() + steps_on(text)
       and meaning((old self).names(), line, text) is some(added)
       and @constraints == old @constraints + added
   }

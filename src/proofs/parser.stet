@@ -1,0 +1,33 @@
+// Why a plan that follows the grammar has something from each of its lines.
+part of parser
+
+spec fn steps_on(line: [u8]) -> List<List<u8>> {
+  if after_keyword(line, "step") is some(name) { [name] } else { [] }
+}
+
+proof fn one_more_line(plan_lines: [List<u8>], at: Int) {
+  require 0 <= at < plan_lines.size
+  claim steps_in(plan_lines[..at + 1]) == steps_in(plan_lines[..at]) + steps_on(plan_lines[at])
+  claim constraints_in(plan_lines, at + 1)
+    == constraints_in(plan_lines, at) + (meaning_at(plan_lines, at) else [])
+}
+
+proof fn line_says_something(steps: [List<u8>], number: Size, line: [u8]) {
+  claim if meaning(steps, number, line) is some(made) {
+    is_blank_or_comment(line)
+      or after_keyword(line, "step") is not none
+      or (made.size > 0 and made[0].line == number)
+  }
+}
+
+proof fn no_line_is_skipped(plan_lines: [List<u8>], plan: Plan) {
+  require every at in 0..plan_lines.size { is_understood(plan_lines, at) }
+  require plan.steps.map(step => step.bytes) == steps_in(plan_lines)
+  require plan.constraints == constraints_in(plan_lines, plan_lines.size)
+  claim every at, line in plan_lines {
+    is_blank_or_comment(line) or has_line(plan, at + 1, line)
+  } by {
+    prove is_understood(plan_lines, at)
+    line_says_something(steps_in(plan_lines[..at]), at + 1, line)
+  }
+}
