@@ -29,6 +29,15 @@ Options is cli.Cli { file as "FILE" }
 data Unreadable { message: Text }
 
 fn read_plan(file: cli.FileOrDash?) -> Plan {
+  // The plan is the parser's reading of the whole input, and it's refused only if it has no steps.
+  claim if succeeds {
+    any io.Reader.read_all returned input {
+      any parser.parse(text) returned plan { text.bytes == input and plan == result }
+    }
+  }
+
+  claim every parser.parse returned plan { succeeds == (plan.steps.size > 0) }
+
   path = if file is some(named) { named.path() } else { none }
   input = io.reader_or_stdin(path).read_all() catch e { fail Unreadable { message: "{e}" } }
   text = input.utf8() else fail Unreadable { message: "the plan isn't UTF-8 text" }
@@ -45,9 +54,25 @@ fn report_error(exit_code: u8, message: Str) -> u8 {
   io.report(exit_code, "queen-windows: {system.unquoted_line(message)}")
 }
 
-fn main() -> u8 {
-  options = cli.read<Options>("queen-windows") catch e { return cli.report(e) }
-  plan = read_plan(options.file) catch e { return report_error(2, e.message) }
+// True if the text and the exit code are the ones for this answer.
+spec fn tells(text: [u8], exit_code: u8, plan: Plan, answer: solver.Answer) -> Bool {
+  match answer {
+    :windows(windows) => exit_code == 0 and report.shows_windows(text, plan, windows)
+    :contradiction(contradiction) =>
+      exit_code == 1 and report.shows_contradiction(text, plan, contradiction)
+  }
+}
+
+// Returns the exit code.
+fn print_answer(plan: Plan) -> u8 {
+  // It prints the solver's answer and nothing else, unless the output fails.
+  claim any solver.solve(solved) returned answer {
+    solved == plan
+      and (result == 3 or (io.printed() is some(text) and tells(text, result, plan, answer)))
+  }
+
+  claim (result == 3) == (io.with_stdout failed _)
+
   answer = solver.solve(plan)
   output = match answer {
     :windows(windows) => report.windows_table(plan, windows)
@@ -59,4 +84,20 @@ fn main() -> u8 {
   }
 
   if answer is :windows(_) { 0 } else { 1 }
+}
+
+fn main() -> u8 {
+  // The plan that's read is the one that's answered, and one that can't be read gets no answer.
+  claim after read_plan returned plan {
+    any print_answer(answered) returned exit_code { answered == plan and exit_code == result }
+  }
+
+  claim not read_plan failed _ or (result == 2 and print_answer never called)
+  claim print_answer.calls.size <= 1
+  claim never uses Stdout except [print_answer, cli.read, cli.report]
+  claim never panics
+
+  options = cli.read<Options>("queen-windows") catch e { return cli.report(e) }
+  plan = read_plan(options.file) catch e { return report_error(2, e.message) }
+  print_answer(plan)
 }

@@ -9,6 +9,8 @@ import ./solver { Contradiction, Window }
 pub fn windows_table(plan: Plan, windows: [Window]) -> Text {
   proved require windows.size == plan.steps.size
   claim shows_windows(result, plan, windows)
+  claim never panics
+  claim terminates
 
   var rows: List<List<Text>> = [["Step", "Earliest", "Latest"]]
   for step, window in windows {
@@ -23,6 +25,8 @@ pub fn windows_table(plan: Plan, windows: [Window]) -> Text {
 pub fn contradiction_text(plan: Plan, contradiction: Contradiction) -> Text {
   proved require plan.has_loop(contradiction.trail)
   claim shows_contradiction(result, plan, contradiction)
+  claim never panics
+  claim terminates
 
   found = contradiction.trail.map(index => plan.constraints[index])
   first = reading_start(found)
