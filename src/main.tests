@@ -1,5 +1,6 @@
 // These tests run the real main on a simulated machine.
 import server/scenarios { CommandResult, run_command, start_command, write_file }
+import ./model
 
 const spring: [u8] = embed "../examples/spring.plan"
 
@@ -97,8 +98,11 @@ test "the help gives the plan's format" with scenarios {
 }
 
 // Changes one byte of a well-formed plan, or cuts it off there.
-test "a damaged plan is answered or refused" (position: u16, new_byte: u8?, can_work: Bool)
-    with scenarios {
+test "a damaged plan is answered as it now reads, or refused at its first bad line" (
+  position: u16,
+  new_byte: u8?,
+  can_work: Bool,
+) with scenarios {
   var input = copy spring
   if not can_work { input.extend("date emergence: 2027-05-01\n") }
   index = Int(position) % input.size
@@ -106,12 +110,30 @@ test "a damaged plan is answered or refused" (position: u16, new_byte: u8?, can_
   with_tool(() => {
     write_file("damaged", input)
     ended = run_command("damaged")
-    match ended.exit_code {
-      0 => expect ended.stdout.starts_with("Step") and ended.stderr == ""
-      1 => expect ended.stdout.starts_with("This plan can't work.") and ended.stderr == ""
-      else => expect ended.exit_code == 2 and ended.stdout == "" and ended.stderr != ""
+    text = input.utf8() else {
+      expect ended == refused("the plan isn't UTF-8 text")
+      return
+    }
+
+    match model.read(text) {
+      :plan(plan) => expect ended == result_for(plan)
+      :bad_line(line) => {
+        expect ended.exit_code == 2 and ended.stdout == ""
+        expect ended.stderr.starts_with("queen-windows: line {line}: ")
+      }
     }
   })
+}
+
+fn result_for(plan: Plan) -> CommandResult {
+  if plan.steps.is_empty() { return refused("the plan has no steps") }
+  match solver.solve(plan) {
+    :windows(windows) => CommandResult { stdout: report.windows_table(plan, windows) }
+    :contradiction(found) => CommandResult {
+      exit_code: 1,
+      stdout: report.contradiction_text(plan, found),
+    }
+  }
 }
 
 test "a reader that goes away ends the tool with 141" with scenarios {

@@ -1,3 +1,4 @@
+import ./model
 import ./plan { Side }
 
 const may_first = 20_939  // 2027-05-01
@@ -81,4 +82,58 @@ test "a number or a date that can't be is refused" {
   expect problem_in("gap a -> b: {days} days") == :bad_days(days)
   date = each("2027-02-29", "2027-13-01", "2027-5-1", "01/05/2027", "10000-01-01")
   expect problem_in("date a: {date}") == :bad_date(date)
+}
+
+const every_form = """
+  step a
+  # b
+  step b c
+  gap a -> b c: 9 to 10 days
+  gap b c->a: at least -2 days
+  gap a -> a: at most 1 day
+  gap a -> b c: 9 days
+  date a: 2028-02-29 to 2028-03-10
+  date b c: on or after 2028-03-01
+  date a: on or before 2028-12-31
+  date a: 2028-03-01
+  """
+
+fn reading_of(text: Str) -> model.Reading {
+  plan = parse(text) catch bad { return :bad_line(bad.line) }
+  :plan(plan)
+}
+
+test "a character that's added, changed or lost anywhere is read as the model reads it" {
+  set_time_limit(120s)
+  put = each(
+    "",
+    " ",
+    "\t",
+    "\u{a0}",
+    "\n",
+    "\r",
+    "\u{c}",
+    "\u{85}",
+    "\u{2028}",
+    "\u{feff}",
+    "\u{200b}",
+    "\0",
+    "#",
+    ":",
+    "-",
+    ">",
+    "+",
+    "0",
+    "9",
+    "A",
+    "s",
+    "é",
+  )
+  expect reading_of(every_form) is :plan(_)
+  for at in 0..every_form.size {
+    for lost in [0, 1] {
+      damaged = every_form[..at] + put + every_form[at + lost..]
+      expect (damaged, reading_of(damaged)) == (damaged, model.read(damaged))
+    }
+  }
 }

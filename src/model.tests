@@ -1,0 +1,79 @@
+// A slow reader of plans, written from README.md, for the tests to compare the parser with. It
+// never cuts a name out of a line: it tries each of the steps there instead.
+import time
+import unicode
+import ./plan { Constraint, Days, Plan, Side }
+
+pub type Reading = plan(Plan) | bad_line(Int)
+
+pub fn read(text: Str) -> Reading {
+  var steps = List<Text>(), constraints = List<Constraint>()
+  for index, line in plain_lines(text) {
+    lowered = line.lower_ascii()
+    if line == "" or line.starts_with("#") { continue }
+    if lowered.starts_with("step ") {
+      name = line[5..]
+      is_taken = steps.any(step => unicode.name_key(step) == unicode.name_key(name))
+      if is_taken or name.is_blank() or name.has(':') or name.contains("->") {
+        return :bad_line(index + 1)
+      }
+
+      steps.push(name)
+    } else {
+      constraints.append(constraints_on(lowered, index + 1, steps) else return :bad_line(index + 1))
+    }
+  }
+
+  :plan(Plan { steps, constraints })
+}
+
+// The lines, with one space between their words.
+fn plain_lines(text: Str) -> List<Text> {
+  var lines: List<Text> = [""]
+  for char in text.trim_prefix("\u{feff}").replace("\r\n", "\n").chars {
+    if Int(char) is 0x0a..=0x0d | 0x85 | 0x2028 | 0x2029 {
+      lines.push("")
+    } else {
+      lines[lines.size - 1].push_char(if char.is_space() { ' ' } else { char })
+    }
+  }
+
+  lines.map(line => line.words().list().join(" "))
+}
+
+fn constraints_on(text: Str, line: Size, steps: [Text]) -> List<Constraint>? {
+  [subject, range] = text.split(':').list() else return none
+  heading = unicode.name_key(subject).replace(" ->", "->").replace("-> ", "->")
+  keys = steps.map(name => unicode.name_key(name))
+  for step, key in keys {
+    if heading == "date {key}" {
+      sides = try sides_in(range.trim(), "on or after ", "on or before ", word => day_in(word))
+      return sides.map(((side, days)) => Constraint { line, step, side, days, since: none })
+    }
+
+    since = keys.find_where(other => heading == "gap {other}->{key}") else continue
+    numbers = try (range.trim().strip_suffix(" days") else range.trim().strip_suffix(" day"))
+    sides = try sides_in(numbers, "at least ", "at most ", word => Days.of(try word.to_int()))
+    return sides.map(((side, days)) => Constraint { line, step, side, days, since })
+  }
+
+  none
+}
+
+fn sides_in(range: Str, from: Str, until: Str, value: fn(Str) -> Days?) -> List<(Side, Days)>? {
+  if range.strip_prefix(from) is some(word) { return [(:at_least, try value(word))] }
+  if range.strip_prefix(until) is some(word) { return [(:at_most, try value(word))] }
+  (first, last) = range.cut_text(" to ")
+  [(:at_least, try value(first)), (:at_most, try value(last else first))]
+}
+
+fn day_in(word: Str) -> Days? {
+  [year, month, day] = word.split('-').list() else return none
+  if (year.size, month.size, day.size) != (4, 2, 2) { return none }
+  date = try time.Date.of(
+    try year.parse_digits(10),
+    try month.parse_digits(10),
+    try day.parse_digits(10),
+  )
+  date.day_number()
+}
