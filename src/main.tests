@@ -91,6 +91,23 @@ test "a plan that can't be read gets a reason, and no windows" with scenarios {
   })
 }
 
+test "each kind of mistake gets its own reason" with scenarios {
+  (line, reason) = each(
+    ("stop b", "a line has to begin with step, gap, date or #"),
+    ("step b: c", `a step needs a name, with no ":" or "->" in it`),
+    ("step A", `there is already a step called "A"`),
+    (
+      "gap a: 1 day",
+      `expected "gap STEP -> STEP:" and then "9 days", "9 to 10 days", "at least 9 days" or "at most 10 days"`,
+    ),
+    ("gap a -> a: 1.5 days", `"1.5" isn't a whole number of days from -3652424 to 3652424`),
+    ("date a: 2027-02-29", `"2027-02-29" isn't a real date, written like 2027-05-01`),
+  )
+  with_tool(() => {
+    expect run_command("", input: "step a\n{line}\nanother mistake") == refused("line 2: {reason}")
+  })
+}
+
 test "the help gives the plan's format" with scenarios {
   with_tool(() => {
     expect run_command("--help").stdout.contains("gap NAME -> NAME")

@@ -35,3 +35,27 @@ test "a loop reads forward from its earliest date, wherever the solver began it"
 
     """
 }
+
+test "a loop with no date reads from the first of its \"at least\" gaps in the file" {
+  plan = parser.parse("""
+    step a
+    step b
+    step c
+    gap a -> c: at most -1 day
+    gap b -> c: at least 0 days
+    gap a -> b: at least 2 days
+    """)
+  found: List<Size> = [0, 2, 1]
+  first = each(0..3)
+  trail = found[first..] + found[..first]
+  expect contradiction_text(plan, Contradiction { trail, days_out: 3 }) == """
+    This plan can't work. This loop of constraints is out by 3 days:
+
+    line 5  c is at least 0 days after b
+    line 4  c is at most -1 day after a
+    line 6  b is at least 2 days after a
+
+    To mend this loop, loosen it by 3 days in all.
+
+    """
+}

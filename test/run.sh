@@ -41,5 +41,9 @@ expect_text out 'out by 3 days'
 expect_exit 2 "$PROGRAM" missing
 expect_text err 'no such file or folder'
 
+# A second plan is refused, and not ignored.
+expect_exit 2 "$PROGRAM" plan plan
+[ ! -s out ]
+
 expect_exit 0 "$PROGRAM" --help
 expect_text out usage
