@@ -29,13 +29,15 @@ Options is cli.Cli { file as "FILE" }
 data Unreadable { message: Text }
 
 fn read_plan(file: cli.FileOrDash?) -> Plan {
-  // The plan is the parser's reading of the whole input, and it's refused only if it has no steps.
+  // The plan is the parser's reading of the whole input.
   claim if succeeds {
     any io.Reader.read_all returned input {
       any parser.parse(text) returned plan { text.bytes == input and plan == result }
     }
   }
 
+  // Any text is given to the parser, and a plan that it reads is refused only if it has no steps.
+  claim after io.Reader.read_all returned input { not is_utf8(input) or parser.parse called }
   claim every parser.parse returned plan { succeeds == (plan.steps.size > 0) }
 
   path = if file is some(named) { named.path() } else { none }
@@ -88,6 +90,7 @@ fn print_answer(plan: Plan) -> u8 {
 
 fn main() -> u8 {
   // The plan that's read is the one that's answered, and one that can't be read gets no answer.
+  claim after cli.read returned _ { read_plan called }
   claim after read_plan returned plan {
     any print_answer(answered) returned exit_code { answered == plan and exit_code == result }
   }
