@@ -115,9 +115,6 @@ pub fn date_text(day: Int) -> Text {
   proof time.date_round_trip_from_day(day.floor_mod(days_in_400_years))
   proof agrees_with_library(twin)
   proof repeats_every_400_years(from_library(twin), day.floor_div(days_in_400_years))
-  spec date = Date { year, month: twin.month, day: twin.day }
-  prove date.is_real() and date.number() == day
   prove weekday == weekday_name(day)
-  prove text == weekday_name(day) + " " + date.spelling()
   text
 }

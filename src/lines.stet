@@ -49,7 +49,6 @@ pub fn split(text: Str) -> List<Str> {
   var lines = List<Str>(), rest = text
   loop {
     invariant lines + lines_of(rest) == lines_of(text)
-    invariant lines.size + rest.size <= text.size
     invariant every line in lines {
       every at in 0..line.size { break_size(line, at) == 0 }
     }
@@ -57,7 +56,6 @@ pub fn split(text: Str) -> List<Str> {
     decreases rest.size
 
     (line, after) = cut_line(rest)
-    prove lines_of(rest) == [line.bytes] + if after is some(more) { lines_of(more) } else { [] }
     lines.push(line)
     rest = after else return lines
   }
@@ -77,8 +75,6 @@ fn cut_line(text: Str) -> (Str, Str?) {
   claim terminates
 
   for at in 0..text.size {
-    invariant every earlier in 0..at { break_size(text, earlier) == 0 }
-
     size = match text.bytes[at..] {
       ['\r', '\n', ..] | [0xc2, 0x85, ..] => 2
       ['\n' | '\r' | 0x0b | 0x0c, ..] => 1

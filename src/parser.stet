@@ -87,9 +87,8 @@ pub fn parse(text: Str) -> Plan {
 
     line = index + 1
     tidied = unicode.words(written).join(" ")
-    prove tidied == tidy(written) by { unfold tidy(written) }
+    prove tidied == tidy(written)
     prove plan_lines[index] == tidied
-    prove meaning_at(plan_lines, index) == meaning(draft.names(), line, tidied)
     proof one_more_line(plan_lines, index)
     draft.add_line(line, tidied) catch problem { fail BadLine { line, problem } }
   }

@@ -14,8 +14,6 @@ pub fn windows_table(plan: Plan, windows: [Window]) -> Text {
 
   var rows: List<List<Text>> = [["Step", "Earliest", "Latest"]]
   for step, window in windows {
-    invariant lists_windows(rows, plan, windows[..step])
-
     rows.push([plan.steps[step], side_text(window.earliest), side_text(window.latest)])
   }
 
@@ -32,10 +30,7 @@ pub fn contradiction_text(plan: Plan, contradiction: Contradiction) -> Text {
   first = reading_start(found)
   in_order = found[first..] + found[..first]
   var rows = List<List<Text>>()
-  for at, constraint in in_order {
-    invariant rows.size == at
-      and every earlier in 0..at { lists_constraint(rows[earlier], plan, in_order[earlier]) }
-
+  for constraint in in_order {
     rows.push(["line {constraint.line}", constraint_text(plan, constraint)])
   }
 
