@@ -3,6 +3,7 @@
 ## Open questions about the spec
 - **Does "at most 3 days" also mean "not before"?** Here it doesn't, since the beekeeper supplies all the numbers and the program adds no 0 of its own. Writing `0 to 3 days` says both.
 - **Which loop is shown when there are several?** Any one of them, and not always the worst. The number of days belongs to that loop, so mending it may uncover another.
+- **Does a rare line break, such as U+2028 or a form feed, end a comment?** Here it does, so that a comment can't hide a line. In an editor that shows no break there, the rest of the comment is read as a line of the plan, and later lines have higher numbers than the editor gives them.
 
 ## Rules that must always hold
 1. Every date in a step's window belongs to some schedule that meets all my gaps and dates.

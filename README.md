@@ -45,11 +45,31 @@ A negative number of days means before. With no date at all, every step is open-
 
 ## What's proved, and what's tested
 
-These are proved of the solver (`solve` in src/solver.stet), for every plan, with dates as day numbers:
+These are proved for every plan, from its text to the answer that's printed.
+
+**Reading** (`parse` in src/parser.stet, against src/grammar.stet)
+- A plan is read only if every line is understood, and then it has just the steps and constraints that its lines give. Otherwise it's refused at the first line that isn't understood.
+- No line is skipped unless it's blank or a comment, and a comment ends at the first line break of any kind.
+- A date is read only if it's a real one, and as just that day.
+
+**Solving** (`solve` in src/solver.stet)
 - Every day in a window belongs to some schedule that meets all the constraints, and no such schedule puts a step outside its window. So a side is open-ended just when nothing limits it.
 - It gives windows only if the plan can work, and a contradiction only if it can't. It always gives one or the other: it never crashes, overflows or runs forever.
 - A contradiction is one loop of the plan's constraints, which visits no step twice. Its number of days is the least by which any schedule misses those constraints in all.
 
-Reading the plan, turning dates into day numbers and back, and writing the answer are only tested. The tests include a search of every schedule for small plans, and a separate solver that checks the built program's output on 600 random ones.
+**Writing** (src/report.stet, against src/wording.stet)
+- The table has a row for each step, in order, with its name and the window that was worked out.
+- The loop that's shown is the loop that was found: each constraint once, in the loop's order, with its own line number, steps and days, and the days that the loop is out by.
+- A day is written as its own date and weekday, in any year (src/calendar.stet).
+
+**The command** (src/main.stet)
+- It prints the answer for the text that it read and nothing else, and exits with 0 for windows and 1 for a contradiction, or with 3 if the output fails. A plan that can't be read gets no answer, and exit code 2.
+- No input makes it crash, unless memory runs out.
+
+The proofs stop at Stet's libraries. They take its word for where a line's spaces are (`unicode.words`) and for which names are the same (`unicode.name_key`), and suppose that those calls return. They follow a table's cells as far as `unicode.format_table`, which lines them up and replaces control characters. What those three do is only tested here.
+
+Also only tested are which file is opened, the help, the text of an error message and the line number in it, and which constraint a loop is shown from.
+
+The tests include a search of every schedule for small plans, a separate reader that's compared with the parser on some 10,000 damaged plans, and a separate solver that checks the built program's output on 600 random ones.
 
 At worst, the time grows with steps × constraints. A chain of 5,000 steps in the slowest order takes about 0.2 seconds, and one of 50,000 about 20.
