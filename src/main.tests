@@ -78,6 +78,29 @@ test "a comment can't hide the date after it" with scenarios {
   })
 }
 
+test "an invisible character doesn't make a second step of the same name" with scenarios {
+  with_tool(() => {
+    input = """
+      step graft
+      step graft\u{200f}
+      step transfer
+      date graft: 2027-05-01
+      gap graft\u{200f} -> transfer: 9 to 10 days
+      date transfer: 2027-05-20
+      """
+    expect run_command("", input: input)
+      == refused(`line 2: there is already a step called "graft\xe2\x80\x8f"`)
+  })
+}
+
+test "a step is found though its name was pasted with an invisible character" with scenarios {
+  with_tool(() => {
+    stdout = "Step   Earliest        Latest\ngraft  Sat 2027-05-01  Sat 2027-05-01\n"
+    input = "step graft\ndate graft\u{200b}: 2027-05-01"
+    expect run_command("", input: input) == CommandResult { stdout }
+  })
+}
+
 test "a plan that can't be read gets a reason, and no windows" with scenarios {
   with_tool(() => {
     expect run_command("x") == refused("\"x\": no such file or folder")
