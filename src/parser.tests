@@ -69,6 +69,48 @@ test "a step has to be listed once, before it's used" {
   expect problem_in(each("step", "step c: 2027-05-01", "step c -> d")) == :bad_name
 }
 
+// Every character that doesn't show in a name, and isn't a space. It asks both Unicode's list and
+// the table that prints the names, so that it doesn't rest on the parser's idea of one.
+fn unseen_chars() -> List<Char> {
+  bounds = unicode.property_ranges("Default_Ignorable_Code_Point") else panic("it's a property")
+  var unseen = List<Char>()
+  for code in u32(0)..0x11_0000 {
+    char = Char.of(code) else continue
+    is_listed = bounds.chunks(2).any(range => range[0] <= Int(code) <= range[1])
+    is_unseen = is_listed or unicode.format_table([["{char}"]], []).is_blank()
+    if is_unseen and not char.is_space() { unseen.push(char) }
+  }
+
+  unseen
+}
+
+test "only what can be seen of a name tells one step from another" {
+  set_time_limit(120s)
+  unseen = unseen_chars()
+  expect unseen.size > 4000
+  for char in unseen {
+    for name in ["{char}", "{char} {char}"] { expect problem_in("step {name}") == :bad_name }
+
+    // At either end, inside a word, before an accent, and as a word of its own.
+    for name in ["{char}né b", "né b{char}", "n{char}é b", "ne{char}\u{301} b", "né {char} b"] {
+      for (listed, used) in [("né b", name[..]), (name[..], "né b")] {
+        expect parse("step {listed}\nstep {used}") fails BadLine {
+          line: 2,
+          problem: :repeated_step(_),
+        }
+
+        expect parse("step a\nstep {listed}\ngap a -> {used}: at least 1 day")
+          == Plan { steps: ["a", listed], constraints: [b_after_a(:at_least, 1)] }
+      }
+    }
+  }
+}
+
+test "names that show differently are different steps" {
+  other = each("néb", "ne b", "n é b", "né b.", "né-b", "né b\u{301}", "né b🐝")
+  expect parse("step né b\nstep {other}").steps == ["né b", other]
+}
+
 test "a line that isn't understood is refused" {
   expect problem_in(each("a -> b: 1 day", "steps c")) == :unknown_keyword
   expect problem_in(each("gap", "gap a: 1 day", "gap a -> b 1 day")) == :bad_gap
