@@ -14,7 +14,7 @@
 6. No line of my plan is skipped or guessed at. A line that can't be understood, or a misspelled step, stops the run.
 
 ## Other rules
-- Case, spacing and the way an accent was typed don't matter in a name, and case doesn't in the other words. A step is printed as its `step` line spells it, in the order of those lines.
+- Case, extra spaces, invisible characters (such as a zero-width space or a direction mark) and the way an accent was typed don't matter in a name, and case doesn't in the other words. A name needs a character that isn't invisible. A step is printed as its `step` line spells it, in the order of those lines.
 - A step can be listed only once. Several gaps or dates for the same steps all apply.
 - A backward range, such as `10 to 9 days`, is a contradiction and not a mistake in the file. A gap from a step to itself is allowed, and is a contradiction unless it allows 0 days.
 - A loop is printed from its "on or after" date, or if it has none, from the first of its "at least" gaps in the file. Only the side of a range that's part of the loop is shown.

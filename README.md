@@ -50,6 +50,7 @@ These are proved for every plan, from its text to the answer that's printed.
 **Reading** (`parse` in src/parser.stet, against src/grammar.stet)
 - A plan is read only if every line is understood, and then it has just the steps and constraints that its lines give. Otherwise it's refused at the first line that isn't understood.
 - No line is skipped unless it's blank or a comment, and a comment ends at the first line break of any kind.
+- A name is matched without its invisible characters, by Unicode's list of them.
 - A date is read only if it's a real one, and as just that day.
 
 **Solving** (`solve` in src/solver.stet)
@@ -66,7 +67,7 @@ These are proved for every plan, from its text to the answer that's printed.
 - It prints the answer for the text that it read and nothing else, and exits with 0 for windows and 1 for a contradiction, or with 3 if the output fails. A plan that can't be read gets no answer, and exit code 2.
 - No input makes it crash, unless memory runs out.
 
-The proofs stop at Stet's libraries. They take its word for where a line's spaces are (`unicode.words`) and for which names are the same (`unicode.name_key`), and suppose that those calls return. They follow a table's cells as far as `unicode.format_table`, which lines them up and replaces control characters. What those three do is only tested here.
+The proofs stop at Stet's libraries. They take its word for where a line's spaces are (`unicode.words`) and for which names differ only in case or in how an accent was typed (`unicode.name_key`), and suppose that those calls return. They follow a table's cells as far as `unicode.format_table`, which lines them up and replaces control characters. What those three do is only tested here.
 
 Also only tested are which file is opened, the help, the text of an error message and the line number in it, and which constraint a loop is shown from.
 

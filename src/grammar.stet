@@ -1,5 +1,6 @@
 // What a plan's lines mean, written apart from the parser so that it can be proved against this.
-// The unicode library says where the spaces are, and which names are the same.
+// The unicode library says where the spaces are, which characters are invisible, and which
+// spellings differ only in case or in how an accent was typed.
 part of parser
 
 // The plan's lines, each with one space between its words and none around them.
@@ -16,8 +17,21 @@ spec fn tidy(line: [u8]) -> [u8] {
   }
 }
 
+// A name is known by what can be seen of it.
 spec fn key_of(name: [u8]) -> [u8] {
   opaque
+  folded(tidy(without_invisible(name)))
+}
+
+spec fn without_invisible(name: [u8]) -> [u8] {
+  if name.size <= 1 << 48 and name.utf8() is some(text) {
+    Text.from_chars(text.char_list().filter(char => not unicode.is_default_ignorable(char)))
+  } else {
+    name
+  }
+}
+
+spec fn folded(name: [u8]) -> [u8] {
   if name.size <= 1 << 48 and name.utf8() is some(text) and unicode.name_key(text) returns _ {
     unicode.name_key(text)
   } else {
@@ -50,9 +64,13 @@ pub spec fn steps_in(plan_lines: [List<u8>]) -> List<List<u8>> {
 }
 
 spec fn is_name(name: [u8]) -> Bool {
-  not name.has(':')
-    and not name.contains("->")
-    and any code in utf8_chars(name) { not is_blank_char(code) }
+  not name.has(':') and not name.contains("->") and has_visible_char(name)
+}
+
+spec fn has_visible_char(name: [u8]) -> Bool {
+  any code in utf8_chars(name) {
+    not is_blank_char(code) and not unicode.is_default_ignorable_spec(code)
+  }
 }
 
 spec fn step_called(steps: [List<u8>], name: [u8]) -> Size? {

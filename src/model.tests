@@ -13,8 +13,8 @@ pub fn read(text: Str) -> Reading {
     if line == "" or line.starts_with("#") { continue }
     if lowered.starts_with("step ") {
       name = line[5..]
-      is_taken = steps.any(step => unicode.name_key(step) == unicode.name_key(name))
-      if is_taken or name.is_blank() or name.has(':') or name.contains("->") {
+      is_taken = steps.any(step => as_seen(step) == as_seen(name))
+      if is_taken or as_seen(name) == "" or name.has(':') or name.contains("->") {
         return :bad_line(index + 1)
       }
 
@@ -41,10 +41,21 @@ fn plain_lines(text: Str) -> List<Text> {
   lines.map(line => line.words().list().join(" "))
 }
 
+fn as_seen(text: Str) -> Text {
+  var seen = ""
+  for char in text.chars {
+    if not unicode.is_default_ignorable(char) { seen.push_char(char) }
+  }
+
+  unicode.name_key(seen.words().list().join(" "))
+}
+
 fn constraints_on(text: Str, line: Size, steps: [Text]) -> List<Constraint>? {
   [subject, range] = text.split(':').list() else return none
-  heading = unicode.name_key(subject).replace(" ->", "->").replace("-> ", "->")
-  keys = steps.map(name => unicode.name_key(name))
+  is_gap = subject.starts_with("gap ") and subject.contains("->")
+  if not is_gap and not subject.starts_with("date ") { return none }
+  heading = as_seen(subject).replace(" ->", "->").replace("-> ", "->")
+  keys = steps.map(name => as_seen(name))
   for step, key in keys {
     if heading == "date {key}" {
       sides = try sides_in(range.trim(), "on or after ", "on or before ", word => day_in(word))

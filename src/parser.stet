@@ -131,8 +131,8 @@ fn Draft.add_step(edit self, name: Str) {
     @names() == (old self).names() + [name.bytes] and @constraints == old @constraints
   }
 
-  if name.is_blank() or name.has(':') or name.contains("->") { fail Problem.bad_name }
-  key = unicode.name_key(name)
+  if shows_nothing(name) or name.has(':') or name.contains("->") { fail Problem.bad_name }
+  key = step_key(name)
   if @step_by_key.has(key) { fail Problem.repeated_step(name) }
   @step_by_key[key] = @steps.size
   @steps.push(name)
@@ -145,7 +145,22 @@ fn Draft.find_step(self, name: Str) -> Size {
     step_called(@names(), name) is none
   }
 
-  @step_by_key.get(unicode.name_key(name)) else fail Problem.unknown_step(name.trim())
+  @step_by_key.get(step_key(name)) else fail Problem.unknown_step(name.trim())
+}
+
+fn shows_nothing(name: Str) -> Bool {
+  claim result == not has_visible_char(name)
+
+  name.char_list().all(char => char.is_space() or unicode.is_default_ignorable(char))
+}
+
+// Two names are the same step if they have the same key. It leaves out invisible characters, which
+// come along with pasted text.
+fn step_key(name: Str) -> Text {
+  claim result == key_of(name)
+
+  visible = Text.from_chars(name.char_list().filter(char => not unicode.is_default_ignorable(char)))
+  unicode.name_key(unicode.words(visible).join(" "))
 }
 
 fn Draft.add_range(edit self, line: Size, since: Size?, step: Size, range: Range) {
