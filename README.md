@@ -64,7 +64,8 @@ These are proved for every plan, from its text to the answer that's printed.
 - A day is written as its own date and weekday, in any year (src/calendar.stet).
 
 **The command** (src/main.stet)
-- It prints the answer for the text that it read and nothing else, and exits with 0 for windows and 1 for a contradiction, or with 3 if the output fails. A plan that can't be read gets no answer, and exit code 2.
+- It reads the whole of one input, and passes all of it to the parser.
+- It prints the answer for that text and nothing else, and exits with 0 for windows and 1 for a contradiction, or with 3 if the output fails. A plan that can't be read gets no answer, and exit code 2.
 - No input makes it crash, unless memory runs out.
 
 The proofs stop at Stet's libraries. They take its word for where a line's spaces are (`unicode.words`) and for which names differ only in case or in how an accent was typed (`unicode.name_key`), and suppose that those calls return. They follow a table's cells as far as `unicode.format_table`, which lines them up and replaces control characters. What those three do is only tested here.

@@ -36,6 +36,16 @@ fn read_plan(file: cli.FileOrDash?) -> Plan {
     }
   }
 
+  // It opens one input, which is standard input only if no file is named, and reads all of it.
+  claim io.reader_or_stdin.calls.size == 1
+  claim never uses files except [io.reader_or_stdin, io.Reader.read_all]
+  claim never uses Stdin except [io.reader_or_stdin, io.Reader.read_all]
+  claim before io.reader_or_stdin(opened) {
+    (opened is none) == (file is not some(named) or named.path() is none)
+  }
+
+  claim after io.reader_or_stdin returned _ { io.Reader.read_all called }
+
   // Any text is given to the parser, and a plan that it reads is refused only if it has no steps.
   claim after io.Reader.read_all returned input { not is_utf8(input) or parser.parse called }
   claim every parser.parse returned plan { succeeds == (plan.steps.size > 0) }
@@ -89,6 +99,17 @@ fn print_answer(plan: Plan) -> u8 {
 }
 
 fn main() -> u8 {
+  // A command line that isn't run gets the exit code of its report.
+  claim cli.read called
+  claim after cli.read failed _ {
+    any cli.report returned exit_code { exit_code == result }
+  }
+
+  // Nothing else takes any of the input.
+  claim read_plan.calls.size <= 1
+  claim never uses files except [read_plan]
+  claim never uses Stdin except [read_plan]
+
   // The plan that's read is the one that's answered, and one that can't be read gets no answer.
   claim after cli.read returned _ { read_plan called }
   claim after read_plan returned plan {
