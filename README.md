@@ -25,7 +25,7 @@ Any date in a window can work, but choosing one may narrow the other windows. On
 
     To mend this loop, loosen it by 2 days in all.
 
-It shows one loop at a time. It exits with 0 if the plan works, 1 if it can't, 2 if it can't be read, and 3 if the answer can't be written.
+It shows one loop at a time. It exits with 0 if the plan works, 1 if it can't, 2 if it can't be read, and 3 if the answer can't be written. If it's piped into a program that stops reading, such as `head`, it ends quietly, and the shell shows 141.
 
 ## Writing a plan
 
@@ -39,7 +39,7 @@ It shows one loop at a time. It exits with 0 if the plan works, 1 if it can't, 2
 | `date graft: 2027-05-01` | A fixed date. |
 | `date graft: 2027-05-01 to 2027-05-03` | Any of these three days. |
 | `date graft: on or after 2027-05-01` | No earlier than this. There's also `on or before`. |
-| `# First batch` | A comment, which takes a whole line. |
+| `# First batch` | A comment, which takes a whole line. On a `step` line, a `#` is part of the name. |
 
 A negative number of days means before. With no date at all, every step is open-ended.
 
@@ -65,7 +65,7 @@ These are proved for every plan, from its text to the answer that's printed.
 
 **The command** (src/main.stet)
 - It reads the whole of one input, and passes all of it to the parser.
-- It prints the answer for that text and nothing else, and exits with 0 for windows and 1 for a contradiction, or with 3 if the output fails. A plan that can't be read gets no answer, and exit code 2.
+- It prints the answer for that text and nothing else, and exits with 0 for windows and 1 for a contradiction, or with 3 if the output fails, unless a closed pipe ends it first. A plan that can't be read gets no answer, and exit code 2.
 - No input makes it crash, unless memory runs out.
 
 The proofs stop at Stet's libraries. They take its word for where a line's spaces are (`unicode.words`) and for which names differ only in case or in how an accent was typed (`unicode.name_key`), and suppose that those calls return. They follow a table's cells as far as `unicode.format_table`, which lines them up and replaces control characters. What those three do is only tested here.
@@ -74,4 +74,4 @@ Also only tested are which file is opened, the help, the text of an error messag
 
 The tests include a search of every schedule for small plans, a separate reader that's compared with the parser on some 10,000 damaged plans, and a separate solver that checks the built program's output on 600 random ones.
 
-At worst, the time grows with steps × constraints. A chain of 5,000 steps in the slowest order takes about 0.2 seconds, and one of 50,000 about 20.
+At worst, the time grows with steps × constraints. A chain of 5,000 steps takes about 0.2 seconds, and one of 50,000 from 10 to 30, even if it's listed in order. A contradiction in a plan of that size can take as long, however short its loop is.
