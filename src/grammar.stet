@@ -41,7 +41,7 @@ spec fn folded(name: [u8]) -> [u8] {
 
 // True if the plan has the step that the line lists, or a constraint from the line.
 pub spec fn has_line(plan: Plan, number: Int, line: [u8]) -> Bool {
-  (after_keyword(line, "step") is some(name) and any step in plan.steps { step == name })
+  (listed_name(line) is some(name) and any step in plan.steps { step == name })
     or any constraint in plan.constraints { constraint.line == number }
 }
 
@@ -58,9 +58,28 @@ spec fn after_keyword(line: [u8], keyword: [u8]) -> [u8]? {
   }
 }
 
-// The names on the `step` lines, in order.
+spec fn listed_name(line: [u8]) -> [u8]? {
+  after_keyword(line, "step") else after_keyword(line, "job")
+}
+
+// The names on the `step` and `job` lines, in order.
 pub spec fn steps_in(plan_lines: [List<u8>]) -> List<List<u8>> {
-  plan_lines.filter_map(line => after_keyword(line, "step"))
+  plan_lines.filter_map(line => listed_name(line))
+}
+
+// The jobs that the first `count` lines list, each by its place among the steps.
+pub spec fn jobs_in(plan_lines: [List<u8>], count: Int) -> List<Int> {
+  opaque
+  range_list(0, count).flat_map(at => jobs_at(plan_lines, at))
+}
+
+spec fn jobs_at(plan_lines: [List<u8>], at: Int) -> List<Int> {
+  line = plan_lines.get(at) else return []
+  jobs_on(steps_in(plan_lines[..at]).size, line)
+}
+
+spec fn jobs_on(steps_above: Int, line: [u8]) -> List<Int> {
+  if after_keyword(line, "job") is none { [] } else { [steps_above] }
 }
 
 spec fn is_name(name: [u8]) -> Bool {
@@ -96,7 +115,7 @@ spec fn meaning_at(plan_lines: [List<u8>], at: Int) -> List<Constraint>? {
 spec fn meaning(steps: [List<u8>], number: Size, line: [u8]) -> List<Constraint>? {
   opaque
   if is_blank_or_comment(line) { return some([]) }
-  if after_keyword(line, "step") is some(name) {
+  if listed_name(line) is some(name) {
     return if is_name(name) and steps.all(step => key_of(step) != key_of(name)) {
       some([])
     } else {

@@ -15,6 +15,7 @@ import ./solver
 // Each line of the plan is blank, a # comment, or one of these:
 //
 //   step NAME
+//   job NAME
 //   gap NAME -> NAME: 9 days | 9 to 10 days | at least 9 days | at most 10 days
 //   date NAME: DATE | DATE to DATE | on or after DATE | on or before DATE
 //

@@ -116,7 +116,7 @@ test "a plan that can't be read gets a reason, and no windows" with scenarios {
 
 test "each kind of mistake gets its own reason" with scenarios {
   (line, reason) = each(
-    ("stop b", "a line has to begin with step, gap, date or #"),
+    ("stop b", "a line has to begin with step, job, gap, date or #"),
     ("step b: c", `a step needs a name, with no ":" or "->" in it`),
     ("step A", `there is already a step called "A"`),
     (

@@ -7,24 +7,26 @@ import ./plan { Constraint, Days, Plan, Side }
 pub type Reading = plan(Plan) | bad_line(Int)
 
 pub fn read(text: Str) -> Reading {
-  var steps = List<Text>(), constraints = List<Constraint>()
+  var steps = List<Text>(), jobs = List<Size>(), constraints = List<Constraint>()
   for index, line in plain_lines(text) {
     lowered = line.lower_ascii()
     if line == "" or line.starts_with("#") { continue }
-    if lowered.starts_with("step ") {
-      name = line[5..]
+    is_job = lowered.starts_with("job ")
+    if is_job or lowered.starts_with("step ") {
+      name = if is_job { line[4..] } else { line[5..] }
       is_taken = steps.any(step => as_seen(step) == as_seen(name))
       if is_taken or as_seen(name) == "" or name.has(':') or name.contains("->") {
         return :bad_line(index + 1)
       }
 
+      if is_job { jobs.push(steps.size) }
       steps.push(name)
     } else {
       constraints.append(constraints_on(lowered, index + 1, steps) else return :bad_line(index + 1))
     }
   }
 
-  :plan(Plan { steps, constraints })
+  :plan(Plan { steps, jobs, constraints })
 }
 
 // The lines, with one space between their words.

@@ -1,6 +1,7 @@
 // Reads a plan, each of whose lines is blank, a # comment, or one of these:
 //
 //   step NAME
+//   job NAME
 //   gap NAME -> NAME: 9 days | 9 to 10 days | at least 9 days | at most 10 days
 //   date NAME: DATE | DATE to DATE | on or after DATE | on or before DATE
 part grammar, proofs/parser
@@ -26,7 +27,7 @@ pub type Problem =
 
 pub fn Problem.message(self) -> Text {
   match self {
-    :unknown_keyword => "a line has to begin with step, gap, date or #"
+    :unknown_keyword => "a line has to begin with step, job, gap, date or #"
     :bad_name => `a step needs a name, with no ":" or "->" in it`
     :bad_gap => `expected "gap STEP -> STEP:" and then "9 days", "9 to 10 days", "at least 9 days" or "at most 10 days"`
     :bad_date_line => `expected "date STEP:" and then "DATE", "DATE to DATE", "on or after DATE" or "on or before DATE", with dates like 2027-05-01`
@@ -41,6 +42,7 @@ pub fn Problem.message(self) -> Text {
 type Draft {
   steps: List<Text> = [],
   step_by_key: Map<Text, Size> = Map(),
+  jobs: List<Size> = [],
   constraints: List<Constraint> = [],
 }
   claim @step_by_key.size == @steps.size
@@ -48,6 +50,7 @@ type Draft {
   claim every step, name in @steps {
     any key, found in @step_by_key { key == key_of(name) and found == step }
   }
+  claim every job in @jobs { job < @steps.size }
   claim every constraint in @constraints { constraint.is_among(@steps.size) }
 
 spec fn Draft.names(self) -> List<List<u8>> { @steps.map(step => step.bytes) }
@@ -61,6 +64,7 @@ pub fn parse(text: Str) -> Plan {
   claim if succeeds {
     (every at in 0..plan_lines.size { is_understood(plan_lines, at) })
       and result.steps.map(step => step.bytes) == steps_in(plan_lines)
+      and result.jobs == jobs_in(plan_lines, plan_lines.size)
       and result.constraints == constraints_in(plan_lines, plan_lines.size)
   }
 
@@ -83,6 +87,7 @@ pub fn parse(text: Str) -> Plan {
   for index, written in lines.split(text.trim_prefix(byte_order_mark)) {
     invariant every at in 0..index { is_understood(plan_lines, at) }
     invariant draft.names() == steps_in(plan_lines[..index])
+    invariant draft.jobs == jobs_in(plan_lines, index)
     invariant draft.constraints == constraints_in(plan_lines, index)
 
     line = index + 1
@@ -93,8 +98,9 @@ pub fn parse(text: Str) -> Plan {
     draft.add_line(line, tidied) catch problem { fail BadLine { line, problem } }
   }
 
-  proof no_line_is_skipped(plan_lines, Plan { steps: draft.steps, constraints: draft.constraints })
-  Plan { steps: draft.steps, constraints: draft.constraints }
+  plan = Plan { steps: draft.steps, jobs: draft.jobs, constraints: draft.constraints }
+  proof no_line_is_skipped(plan_lines, plan)
+  plan
 }
 
 // `text` has one space between its words, and none around them.
@@ -106,12 +112,18 @@ fn Draft.add_line(edit self, line: Size, text: Str) {
       and @constraints == old @constraints + added
   }
 
+  claim if succeeds { @jobs == old @jobs + jobs_on((old @steps).size, text) }
+
   if text.is_empty() or text.starts_with("#") { return }
 
   (keyword, after) = text.cut(' ')
   rest = after else ""
   match keyword.lower_ascii() {
     "step" => @add_step(rest)
+    "job" => {
+      @add_step(rest)
+      @jobs.push(@steps.size - 1)
+    }
     "gap" => {
       (names, some(days)) = rest.cut(':') else fail Problem.bad_gap
       (since, some(step)) = names.cut_text("->") else fail Problem.bad_gap

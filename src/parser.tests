@@ -69,6 +69,15 @@ test "a step has to be listed once, before it's used" {
   expect problem_in(each("step", "step c: 2027-05-01", "step c -> d")) == :bad_name
 }
 
+test "a job is a step in every other way" {
+  parsed = parse("step a\nJOB  b\ngap a -> B: at least 1 day\njob c")
+  expect parsed.steps == ["a", "b", "c"] and parsed.jobs == [1, 2]
+  expect parsed.constraints == [b_after_a(:at_least, 1)]
+  expect problem_in("job A") == :repeated_step("A")
+  expect parse("job a\nstep a") fails BadLine { line: 2, problem: :repeated_step(_) }
+  expect problem_in(each("job", "job c: 2027-05-01", "job c -> d", "job \u{200b}")) == :bad_name
+}
+
 // Every character that doesn't show in a name, and isn't a space. It asks both Unicode's list and
 // the table that prints the names, so that it doesn't rest on the parser's idea of one.
 fn unseen_chars() -> List<Char> {
@@ -130,6 +139,7 @@ const every_form = """
   step a
   # b
   step b c
+  job d
   gap a -> b c: 9 to 10 days
   gap b c->a: at least -2 days
   gap a -> a: at most 1 day

@@ -13,8 +13,14 @@ pub type Side = at_least | at_most
 // counts from 1970-01-01, and so gives a date. A line of the file makes one or two of these.
 pub data Constraint { line: Size, step: Size, side: Side, days: Days, since: Size? }
 
-pub data Plan { steps: List<Text>, constraints: List<Constraint> }
-  where steps.size <= max_steps, every constraint in constraints { constraint.is_among(steps.size) }
+pub data Plan {
+  steps: List<Text>,
+  jobs: List<Size> = [],  // the steps that need the beekeeper there
+  constraints: List<Constraint>,
+}
+  where steps.size <= max_steps,
+    every job in jobs { job < steps.size },
+    every constraint in constraints { constraint.is_among(steps.size) }
 
 pub fn Constraint.is_among(self, step_count: Size) -> Bool {
   @step < step_count and (@since is not some(since) or since < step_count)

@@ -2,12 +2,13 @@
 part of parser
 
 spec fn steps_on(line: [u8]) -> List<List<u8>> {
-  if after_keyword(line, "step") is some(name) { [name] } else { [] }
+  if listed_name(line) is some(name) { [name] } else { [] }
 }
 
 proof fn one_more_line(plan_lines: [List<u8>], at: Int) {
   require 0 <= at < plan_lines.size
   claim steps_in(plan_lines[..at + 1]) == steps_in(plan_lines[..at]) + steps_on(plan_lines[at])
+  claim jobs_in(plan_lines, at + 1) == jobs_in(plan_lines, at) + jobs_at(plan_lines, at)
   claim constraints_in(plan_lines, at + 1)
     == constraints_in(plan_lines, at) + (meaning_at(plan_lines, at) else [])
 }
@@ -15,7 +16,7 @@ proof fn one_more_line(plan_lines: [List<u8>], at: Int) {
 proof fn line_says_something(steps: [List<u8>], number: Size, line: [u8]) {
   claim if meaning(steps, number, line) is some(made) {
     is_blank_or_comment(line)
-      or after_keyword(line, "step") is not none
+      or listed_name(line) is not none
       or (made.size > 0 and made[0].line == number)
   }
 }
