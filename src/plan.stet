@@ -13,6 +13,14 @@ pub type Side = at_least | at_most
 // counts from 1970-01-01, and so gives a date. A line of the file makes one or two of these.
 pub data Constraint { line: Size, step: Size, side: Side, days: Days, since: Size? }
 
+// Some days of the week, each at the remainder of its day number by 7. So Thursday comes first.
+pub type Weekdays = [Bool; 7]
+
+pub const every_weekday: Weekdays = [true; 7]
+
+// The beekeeper is away on these weekdays, from `first` to `last`.
+pub data Away { line: Size, first: Days, last: Days, weekdays: Weekdays }
+
 pub data Plan {
   steps: List<Text>,
   jobs: List<Size> = [],  // the steps that need the beekeeper there

@@ -4,7 +4,8 @@ part wording
 import unicode
 import ./calendar { date_text, shows_day }
 import ./plan { Constraint, Plan }
-import ./solver { Contradiction, Window }
+import ./solver { Contradiction }
+import ./window { Window }
 
 pub fn windows_table(plan: Plan, windows: [Window]) -> Text {
   proved require windows.size == plan.steps.size

@@ -3,22 +3,12 @@ part proofs/solver
 
 import ./network { Limit, Timing, is_by, is_settled, meets_all }
 import ./plan { Constraint, Plan, Schedule, max_steps }
-
-// Days are counted from 1970-01-01, and a side that is none is open-ended.
-pub data Window { earliest: Int?, latest: Int? }
+import ./window { Day, Window }
 
 // The indexes of a loop of the plan's constraints, and the number of days by which they clash.
 pub data Contradiction { trail: List<Size>, days_out: Int }
 
 pub type Answer = windows(List<Window>) | contradiction(Contradiction)
-
-// Any day at all, even one that's too far off for an Int.
-pub spec data Day { number: Int }
-
-pub spec fn Window.has(self, day: Int) -> Bool {
-  (if @earliest is some(earliest) { earliest <= day })
-    and if @latest is some(latest) { day <= latest }
-}
 
 pub spec fn is_workable(plan: Plan, step: Int, day: Int) -> Bool {
   any schedule: Schedule {
