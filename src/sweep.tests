@@ -1,0 +1,78 @@
+import ./plan { Days, Weekdays, every_weekday }
+
+fn limit(point: Size, base: Size, most: Days) -> Limit { Limit { point, base, most } }
+
+fn away(first: Days, last: Days, weekdays: Weekdays = every_weekday) -> Away {
+  Away { line: 1, first, last, weekdays }
+}
+
+test "a job needs a free day, and a plain step doesn't" {
+  limits = [limit(0, 1, 12), limit(1, 0, -10)]
+  expect can_work(Puzzle { limits, origin: 1, jobs: [0], aways: [away(11, 12)] })
+  expect not can_work(Puzzle { limits, origin: 1, jobs: [0], aways: [away(10, 12)] })
+  expect can_work(Puzzle { limits, origin: 1, jobs: [], aways: [away(10, 12)] })
+}
+
+test "two jobs can push each other back, week after week" {
+  only_thursdays = away(0, 699, [false, true, true, true, true, true, true])
+  a_day_apart = [limit(1, 0, 1), limit(0, 1, -1), limit(1, 2, 699)]
+  first = each(-1, 0)
+  limits = a_day_apart[..] + [limit(2, 0, -first)]
+  expect can_work(Puzzle { limits, origin: 2, jobs: [0, 1], aways: [only_thursdays] })
+    == (first < 0)
+}
+
+// The model tries every timing of three points, within `reach` days of the origin. No limit is over
+// 2 days and no away day is over 4 from the origin, so a point's answers are the same for all
+// days beyond 10, and from there no other point is forced more than 4 days further.
+const reach = 14
+
+type SmallPoint = Size where it <= 3
+type SmallJob = Size where it <= 2
+type SmallDays = Int where -2 <= it <= 2
+type NearDay = Int where -4 <= it <= 4
+
+data SmallPuzzle {
+  limits: List<(SmallPoint, SmallPoint, SmallDays)>,
+  jobs: List<SmallJob>,
+  aways: List<(NearDay, NearDay, Weekdays)>,
+} where limits.size <= 7, jobs.size <= 4, aways.size <= 3
+
+// Leaves out each limit that contradicts those before it, as a Puzzle has to.
+fn SmallPuzzle.puzzle(self) -> Puzzle {
+  var limits = List<Limit>()
+  for (point, base, most) in @limits {
+    limits.push(limit(point, base, most))
+    if network.tighten(limits, [0, 0, 0, 0]) is :stuck(_) { _ = limits.pop() }
+  }
+
+  aways = @aways.map(((a, b, weekdays)) => away(min(a, b), max(a, b), weekdays))
+  Puzzle { limits, origin: 3, jobs: @jobs.map(job => Size(job)), aways }
+}
+
+fn model_is_away(aways: [Away], day: Int) -> Bool {
+  aways.any(line => line.first <= day <= line.last and line.weekdays[(day + 70) % 7])
+}
+
+fn workable_days(puzzle: Puzzle) -> List<Set<Int>> {
+  var found = List.filled(3, Set<Int>())
+  for a in -reach..=reach {
+    for b in -reach..=reach {
+      for c in -reach..=reach {
+        days = [a, b, c, 0]
+        if puzzle.limits.any(each => days[each.point] > days[each.base] + each.most) { continue }
+        if puzzle.jobs.any(job => model_is_away(puzzle.aways, days[job])) { continue }
+        for point in 0..3 { found[point].add(days[point]) }
+      }
+    }
+  }
+
+  found
+}
+
+test "agrees with trying every timing" (drawn: SmallPuzzle) {
+  set_time_limit(120s)
+  puzzle = drawn.puzzle()
+  workable = workable_days(puzzle)
+  expect can_work(puzzle) == not workable[0].is_empty()
+}
