@@ -23,6 +23,60 @@ fn Sweep.new(puzzle: Puzzle) -> Sweep {
 
 pub fn can_work(puzzle: Puzzle) -> Bool { Sweep(puzzle).first_slots(puzzle.jobs) is not none }
 
+// For each point but the origin, the runs of days that it can take, earliest first. It's none if
+// the puzzle can't work.
+pub fn workable_runs(puzzle: Puzzle) -> List<List<Window>>? {
+  sweep = Sweep(puzzle)
+  slots = try sweep.first_slots(puzzle.jobs)
+  List.filled_by(puzzle.origin, point => sweep.runs_of(point, slots, reach_from(puzzle, point)))
+}
+
+// The most days by which each point can be after this one, going by the limits alone.
+fn reach_from(puzzle: Puzzle, point: Size) -> List<Int?> {
+  var start: List<Int?> = List.filled(puzzle.origin + 1, none)
+  start[point] = 0
+  match network.tighten(puzzle.limits, start) {
+    :settled(reach) => reach
+    :stuck(_) => panic("the limits can all be met")
+  }
+}
+
+// Takes a point from its latest day back to its earliest. It stops only where some point has to
+// leave its slot, so the days in between cost nothing.
+fn Sweep.runs_of(self, point: Size, first_slots: [Window], reach: [Int?]) -> List<Window> {
+  var slots = copy first_slots, runs = List<Window>()
+  loop {
+    earliest = earliest_within(slots, reach)
+    add_earlier(edit runs, Window { earliest, latest: slots[point].latest })
+    day = earliest else break
+    slots[point] = @slot_until(point, slots[point], day - 1) else break
+    if not @settle(edit slots, point) { break }
+  }
+
+  runs.reversed()
+}
+
+// How far back the point with this reach can go, without pulling any point out of its slot.
+fn earliest_within(slots: [Window], reach: [Int?]) -> Int? {
+  var earliest: Int? = none
+  for point, slot in slots {
+    slot_start = slot.earliest else continue
+    day = slot_start - (reach[point] else continue)
+    earliest = max(earliest else day, day)
+  }
+
+  earliest
+}
+
+// The runs are latest first. The new days join the last one if they touch it.
+fn add_earlier(edit runs: List<Window>, days: Window) {
+  if runs.last() is some(later) and days.latest is some(day) and later.earliest == some(day + 1) {
+    runs[runs.size - 1].earliest = days.earliest
+  } else {
+    runs.push(days)
+  }
+}
+
 // Each point has a slot: a run of days that ends on its latest day, and has no day that's barred
 // to it. These are the slots before any point is pushed back, or none if the puzzle can't work.
 fn Sweep.first_slots(self, jobs: [Size]) -> List<Window>? {

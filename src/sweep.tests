@@ -1,4 +1,4 @@
-import ./plan { Days, Weekdays, every_weekday }
+import ./plan { Days, Weekdays, every_weekday, max_days }
 
 fn limit(point: Size, base: Size, most: Days) -> Limit { Limit { point, base, most } }
 
@@ -20,6 +20,25 @@ test "two jobs can push each other back, week after week" {
   limits = a_day_apart[..] + [limit(2, 0, -first)]
   expect can_work(Puzzle { limits, origin: 2, jobs: [0, 1], aways: [only_thursdays] })
     == (first < 0)
+}
+
+fn run(earliest: Int?, latest: Int?) -> Window { Window { earliest, latest } }
+
+test "a job's holes are passed on to a plain step, unless its gap is loose enough to cover them" {
+  limits = [limit(1, 0, 5), limit(0, 1, -5), limit(2, 0, 7), limit(0, 2, -5)]
+  expect workable_runs(Puzzle { limits, origin: 3, jobs: [0], aways: [away(10, 11), away(20, 22)] })
+    == some([
+      [run(none, 9), run(12, 19), run(23, none)],
+      [run(none, 14), run(17, 24), run(28, none)],
+      [run(none, 26), run(28, none)],
+    ])
+}
+
+test "the longest gaps carry a hole past the ends of the calendar" {
+  limits = [limit(1, 0, max_days), limit(0, 1, -max_days)]
+  aways = [away(-max_days, -max_days), away(max_days, max_days)]
+  runs = workable_runs(Puzzle { limits, origin: 2, jobs: [0], aways }) else []
+  expect runs[1] == [run(none, -1), run(1, 2 * max_days - 1), run(2 * max_days + 1, none)]
 }
 
 // The model tries every timing of three points, within `reach` days of the origin. No limit is over
@@ -75,4 +94,17 @@ test "agrees with trying every timing" (drawn: SmallPuzzle) {
   puzzle = drawn.puzzle()
   workable = workable_days(puzzle)
   expect can_work(puzzle) == not workable[0].is_empty()
+  expect workable_runs(puzzle)
+    == if workable[0].is_empty() { none } else { some(workable.map(days => model_runs(days))) }
+}
+
+fn model_runs(days: Set<Int>) -> List<Window> {
+  near = List.filled_by(21, at => at - 10)
+  firsts = near.filter(day => days.has(day) and (day == -10 or not days.has(day - 1)))
+  lasts = near.filter(day => days.has(day) and (day == 10 or not days.has(day + 1)))
+  List.filled_by(firsts.size, at => run(model_side(firsts[at]), model_side(lasts[at])))
+}
+
+fn model_side(day: Int) -> Int? {
+  if day.abs() == 10 { none } else { day }
 }
