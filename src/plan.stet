@@ -25,6 +25,7 @@ pub data Plan {
   steps: List<Text>,
   jobs: List<Size> = [],  // the steps that need the beekeeper there
   constraints: List<Constraint>,
+  aways: List<Away> = [],
 }
   where steps.size <= max_steps,
     every job in jobs { job < steps.size },
@@ -49,8 +50,20 @@ pub spec fn Schedule.miss(self, constraint: Constraint) -> Int {
   }
 }
 
-pub spec fn Schedule.works_for(self, plan: Plan) -> Bool {
+pub spec fn Away.has(self, day: Int) -> Bool {
+  @first <= day <= @last and @weekdays[day.floor_mod(7)]
+}
+
+pub spec fn Schedule.meets_constraints(self, plan: Plan) -> Bool {
   @days.size == plan.steps.size and every constraint in plan.constraints { @miss(constraint) == 0 }
+}
+
+pub spec fn Schedule.avoids(self, away: Away, jobs: [Size]) -> Bool {
+  every job in jobs { job < @days.size and not away.has(@days[job]) }
+}
+
+pub spec fn Schedule.works_for(self, plan: Plan) -> Bool {
+  @meets_constraints(plan) and every away in plan.aways { @avoids(away, plan.jobs) }
 }
 
 // The days by which the schedule misses the constraints at these indexes, all added up.

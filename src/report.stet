@@ -7,15 +7,18 @@ import ./plan { Constraint, Plan }
 import ./solver { Contradiction }
 import ./window { Window }
 
-pub fn windows_table(plan: Plan, windows: [Window]) -> Text {
+pub fn windows_table(plan: Plan, windows: [List<Window>]) -> Text {
   proved require windows.size == plan.steps.size
   claim shows_windows(result, plan, windows)
   claim never panics
   claim terminates
 
   var rows: List<List<Text>> = [["Step", "Earliest", "Latest"]]
-  for step, window in windows {
-    rows.push([plan.steps[step], side_text(window.earliest), side_text(window.latest)])
+  for step, runs in windows {
+    for at, run in runs {
+      name: Text = if at == 0 { plan.steps[step] } else { "" }
+      rows.push([name, side_text(run.earliest), side_text(run.latest)])
+    }
   }
 
   unicode.format_table(rows, [])

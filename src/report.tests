@@ -2,11 +2,27 @@ import ./parser
 
 test "the table has a row for each step, and no name can upset the terminal" {
   plan = Plan { steps: ["éclosion", "a\u{1b}b"], constraints: [] }
-  windows = [Window { earliest: 0, latest: none }, Window { earliest: none, latest: 59 }]
+  windows: List<List<Window>> = [
+    [Window { earliest: 0, latest: none }],
+    [Window { earliest: none, latest: 59 }],
+  ]
   expect windows_table(plan, windows) == """
     Step      Earliest        Latest
     éclosion  Thu 1970-01-01  open-ended
     a\u{fffd}b       open-ended      Sun 1970-03-01
+
+    """
+}
+
+test "a step's name is only on the first of its rows" {
+  plan = Plan { steps: ["graft", "b"], constraints: [] }
+  runs: List<Window> = [Window { earliest: none, latest: 0 }, Window { earliest: 2, latest: none }]
+  expect windows_table(plan, [runs, runs]) == """
+    Step   Earliest        Latest
+    graft  open-ended      Thu 1970-01-01
+           Sat 1970-01-03  open-ended
+    b      open-ended      Thu 1970-01-01
+           Sat 1970-01-03  open-ended
 
     """
 }

@@ -3,12 +3,13 @@ part proofs/solver
 
 import ./network { Limit, Timing, is_by, is_settled, meets_all }
 import ./plan { Constraint, Plan, Schedule, max_steps }
-import ./window { Day, Window }
+import ./window { Day, Window, covers }
 
 // The indexes of a loop of the plan's constraints, and the number of days by which they clash.
 pub data Contradiction { trail: List<Size>, days_out: Int }
 
-pub type Answer = windows(List<Window>) | contradiction(Contradiction)
+// A step has a window for each unbroken run of its workable days, earliest first.
+pub type Answer = windows(List<List<Window>>) | contradiction(Contradiction)
 
 pub spec fn is_workable(plan: Plan, step: Int, day: Int) -> Bool {
   any schedule: Schedule {
@@ -32,23 +33,23 @@ pub fn solve(plan: Plan) -> Answer {
   }
 
   claim if result is :contradiction(_) {
-    every schedule: Schedule { not schedule.works_for(plan) }
+    every schedule: Schedule { not schedule.meets_constraints(plan) }
   }
 
   // Every day in a window belongs to some schedule that works.
   claim if result is :windows(windows) {
-    every step, window in windows {
+    every step, runs in windows {
       every day: Day {
-        if window.has(day.number) { is_workable(plan, step, day.number) }
+        if covers(runs, day.number) { is_workable(plan, step, day.number) }
       }
     }
   }
 
-  // No schedule that works puts a step outside its window.
+  // No schedule that works puts a step outside its windows.
   claim if result is :windows(windows) {
     every schedule: Schedule {
       if schedule.works_for(plan) {
-        every step, window in windows { window.has(schedule.days[step]) }
+        every step, runs in windows { covers(runs, schedule.days[step]) }
       }
     }
   }
@@ -104,7 +105,7 @@ pub fn solve(plan: Plan) -> Answer {
     works_backward(limits, reversed, with_origin(schedule))
   }
 
-  :windows(windows)
+  :windows(windows.map(window => [window]))
 }
 
 fn to_limit(constraint: Constraint, origin: Size) -> Limit {

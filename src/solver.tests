@@ -12,7 +12,7 @@ fn solve_for(step_count: Size, take constraints: List<Constraint>) -> Answer {
   solve(Plan { steps: List.filled_by(step_count, step => "step {step}"), constraints })
 }
 
-fn window(earliest: Int?, latest: Int?) -> Window { Window { earliest, latest } }
+fn window(earliest: Int?, latest: Int?) -> List<Window> { [Window { earliest, latest }] }
 
 test "a deadline for the last step narrows the steps before it" {
   answer = solve_for(3, [
@@ -82,7 +82,8 @@ test "agrees with trying every schedule" (drawn: SmallPlan) {
     :windows(windows) => {
       workable = workable_days(constraints)
       for step in 0..3 {
-        Window { earliest, latest } = windows[step]
+        expect windows[step].size == 1
+        Window { earliest, latest } = windows[step][0]
         for day in -7..=7 {
           is_shown = (earliest else day) <= day <= (latest else day)
           expect is_shown == workable[step].has(day)

@@ -10,3 +10,7 @@ pub spec fn Window.has(self, day: Int) -> Bool {
   (if @earliest is some(earliest) { earliest <= day })
     and if @latest is some(latest) { day <= latest }
 }
+
+pub spec fn covers(runs: [Window], day: Int) -> Bool {
+  any run in runs { run.has(day) }
+}

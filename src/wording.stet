@@ -1,8 +1,9 @@
 // What the text of an answer has to say. The library's `format_table` lines up the cells.
 part of report
 
-// True if the text is a table with a heading, and then each step's name and window.
-pub spec fn shows_windows(text: [u8], plan: Plan, windows: [Window]) -> Bool {
+// True if the text is a table with a heading, and then a row for each of each step's windows. Only
+// a step's first row has its name.
+pub spec fn shows_windows(text: [u8], plan: Plan, windows: [List<Window>]) -> Bool {
   any rows: List<List<Text>> {
     lists_windows(rows, plan, windows)
       and unicode.format_table(rows, []) returns _
@@ -10,16 +11,29 @@ pub spec fn shows_windows(text: [u8], plan: Plan, windows: [Window]) -> Bool {
   }
 }
 
-spec fn lists_windows(rows: [List<Text>], plan: Plan, windows: [Window]) -> Bool {
-  rows.size == windows.size + 1
+spec fn lists_windows(rows: [List<Text>], plan: Plan, windows: [List<Window>]) -> Bool {
+  rows.size == rows_above(windows, windows.size)
     and rows[0] is ["Step", "Earliest", "Latest"]
     and windows.size <= plan.steps.size
-    and every step, window in windows {
-      rows[step + 1] is [name, earliest, latest]
-        and name == plan.steps[step]
-        and shows_side(earliest, window.earliest)
-        and shows_side(latest, window.latest)
+    and every step, runs in windows {
+      every at, run in runs {
+        rows.get(rows_above(windows, step) + at) is some(row)
+          and lists_window(row, if at == 0 { plan.steps[step].bytes } else { "" }, run)
+      }
     }
+}
+
+spec fn rows_above(windows: [List<Window>], step: Int) -> Int {
+  claim result >= 1
+
+  1 + windows[..max(min(step, windows.size), 0)].sum(runs => runs.size)
+}
+
+spec fn lists_window(row: [Text], label: [u8], window: Window) -> Bool {
+  row is [name, earliest, latest]
+    and name == label
+    and shows_side(earliest, window.earliest)
+    and shows_side(latest, window.latest)
 }
 
 spec fn shows_side(text: [u8], side: Int?) -> Bool {
