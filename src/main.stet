@@ -73,6 +73,7 @@ spec fn tells(text: [u8], exit_code: u8, plan: Plan, answer: solver.Answer) -> B
     :windows(windows) => exit_code == 0 and report.shows_windows(text, plan, windows)
     :contradiction(contradiction) =>
       exit_code == 1 and report.shows_contradiction(text, plan, contradiction)
+    :clash(lines) => exit_code == 1 and report.shows_clash(text, plan, lines)
   }
 }
 
@@ -90,6 +91,7 @@ fn print_answer(plan: Plan) -> u8 {
   output = match answer {
     :windows(windows) => report.windows_table(plan, windows)
     :contradiction(contradiction) => report.contradiction_text(plan, contradiction)
+    :clash(lines) => report.clash_text(plan, lines)
   }
 
   io.with_stdout(add => add(output)) catch e {

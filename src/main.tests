@@ -173,6 +173,7 @@ fn result_for(plan: Plan) -> CommandResult {
       exit_code: 1,
       stdout: report.contradiction_text(plan, found),
     }
+    :clash(lines) => CommandResult { exit_code: 1, stdout: report.clash_text(plan, lines) }
   }
 }
 

@@ -26,6 +26,7 @@ pub data Plan {
   jobs: List<Size> = [],  // the steps that need the beekeeper there
   constraints: List<Constraint>,
   aways: List<Away> = [],
+  lines: List<Text> = [],  // every line of the file, with one space between its words
 }
   where steps.size <= max_steps,
     every job in jobs { job < steps.size },

@@ -49,6 +49,23 @@ pub fn contradiction_text(plan: Plan, contradiction: Contradiction) -> Text {
     """
 }
 
+pub fn clash_text(plan: Plan, lines: [Size]) -> Text {
+  proved require every line in lines { 1 <= line <= plan.lines.size }
+  claim shows_clash(result, plan, lines)
+  claim never panics
+  claim terminates
+
+  var rows = List<List<Text>>()
+  for line in lines { rows.push(["line {line}", plan.lines[line - 1]]) }
+  """
+    This plan can't work with your away days. These lines clash:
+
+    {unicode.format_table(rows, [])}
+    Without any one of them, the others fit.
+
+    """
+}
+
 // A loop is shown from its earliest date, or if it has none, from the first of its "at least" gaps
 // in the file. From there it reads forward in time.
 fn reading_start(constraints: [Constraint]) -> Size {

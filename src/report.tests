@@ -75,3 +75,18 @@ test "a loop with no date reads from the first of its \"at least\" gaps in the f
 
     """
 }
+
+test "clashing lines are quoted beside their numbers, and can't upset the terminal" {
+  var lines: List<Text> = List.filled(10, "# note")
+  lines[1] = "Away 2027-05-02"
+  lines[9] = "date a\u{1b}\u{202e}b:2027-05-02"
+  expect clash_text(Plan { steps: [], constraints: [], lines }, [2, 10]) == """
+    This plan can't work with your away days. These lines clash:
+
+    line 2   Away 2027-05-02
+    line 10  date a\u{fffd}\u{fffd}b:2027-05-02
+
+    Without any one of them, the others fit.
+
+    """
+}

@@ -1,15 +1,20 @@
-// Works out each step's window, or finds a loop of constraints that contradict one another.
-part proofs/solver
+// Works out each step's windows, or finds a loop of constraints that contradict one another, or the
+// lines that clash with the away days.
+part clash, proofs/solver
 
 import ./network { Limit, Timing, is_by, is_settled, meets_all }
 import ./plan { Constraint, Plan, Schedule, max_steps }
+import ./sweep { Puzzle }
 import ./window { Day, Window, covers }
 
 // The indexes of a loop of the plan's constraints, and the number of days by which they clash.
 pub data Contradiction { trail: List<Size>, days_out: Int }
 
-// A step has a window for each unbroken run of its workable days, earliest first.
-pub type Answer = windows(List<List<Window>>) | contradiction(Contradiction)
+pub type Answer =
+  // for each step, its unbroken runs of workable days, earliest first
+  | windows(List<List<Window>>)
+  | contradiction(Contradiction)
+  | clash(List<Size>)  // the numbers of the lines that can't all be met
 
 pub spec fn is_workable(plan: Plan, step: Int, day: Int) -> Bool {
   any schedule: Schedule {
@@ -79,8 +84,21 @@ pub fn solve(plan: Plan) -> Answer {
     }
   }
 
-  reversed = limits.map(limit => in_reverse(limit))
   spec example = from_origin(Timing { days: settled.map(day => day else 0) })
+  if plan.aways.is_empty() {
+    return :windows(unbroken_windows(plan, limits, proof_only(example)).map(window => [window]))
+  }
+
+  match sweep.workable_runs(Puzzle { limits, origin, jobs: plan.jobs, aways: plan.aways }) {
+    some(windows) => :windows(windows)
+    none => :clash(clashing_lines(plan))
+  }
+}
+
+// With no away days a window has no holes, so two passes find them all.
+fn unbroken_windows(plan: Plan, limits: [Limit], example: ProofOnly<Timing>) -> List<Window> {
+  origin = plan.steps.size
+  reversed = limits.map(limit => in_reverse(limit))
   latest = latest_days(limits, origin, proof_only(example))
   latest_in_reverse = latest_days(reversed, origin, proof_only(backward(example)))
   windows = List.filled_by(origin, step => Window {
@@ -105,7 +123,7 @@ pub fn solve(plan: Plan) -> Answer {
     works_backward(limits, reversed, with_origin(schedule))
   }
 
-  :windows(windows.map(window => [window]))
+  windows
 }
 
 fn to_limit(constraint: Constraint, origin: Size) -> Limit {

@@ -1,4 +1,4 @@
-import ./plan { Days, Side, max_days }
+import ./plan { Away, Days, Side, Weekdays, every_weekday, max_days }
 
 fn gap(since: Size, step: Size, side: Side, days: Days) -> Constraint {
   Constraint { line: 1, step, side, days, since }
@@ -96,10 +96,105 @@ test "agrees with trying every schedule" (drawn: SmallPlan) {
       expect not is_workable(loosen_first(shown, days_out - 1))
       expect is_workable(loosen_first(shown, days_out))
     }
+    :clash(_) => panic("there are no away days to clash with")
   }
 }
 
 fn loosen_first(take constraints: List<Constraint>, days: Int) -> List<Constraint> {
   constraints[0].days += if constraints[0].side is :at_most { days } else { -days }
   constraints
+}
+
+// A plan of three steps, with a line for each range and then one for each away.
+data AwayPlan {
+  jobs: List<SmallStep>,
+  ranges: List<(SmallStep, SmallStep?, SmallDays?, SmallDays?)>,
+  aways: List<(SmallDays, SmallDays, Weekdays?)>,
+} where jobs.size <= 3, ranges.size <= 4, aways.size <= 4
+
+fn AwayPlan.plan(self) -> Plan {
+  var constraints = List<Constraint>(), aways = List<Away>(), lines = List<Text>()
+  for (step, since, fewest, most) in @ranges {
+    lines.push("a range")
+    line = lines.size
+    if fewest is some(days) {
+      constraints.push(Constraint { line, step, side: :at_least, days, since })
+    }
+
+    if most is some(days) {
+      constraints.push(Constraint { line, step, side: :at_most, days, since })
+    }
+  }
+
+  for (a, b, weekdays) in @aways {
+    lines.push("an away")
+    aways.push(Away {
+      line: lines.size,
+      first: min(a, b),
+      last: max(a, b),
+      weekdays: weekdays else every_weekday,
+    })
+  }
+
+  Plan { steps: ["a", "b", "c"], jobs: @jobs.map(job => Size(job)), constraints, aways, lines }
+}
+
+// No date or away day is over 2 days from day 0, so if any schedule fits, one within 7 days does.
+fn model_fits(plan: Plan, lines: [Size]) -> Bool {
+  constraints = plan.constraints.filter(constraint => lines.has(constraint.line))
+  aways = plan.aways.filter(away => lines.has(away.line))
+  for a in -7..=7 {
+    for b in -7..=7 {
+      for c in -7..=7 {
+        days = [a, b, c]
+        if not constraints.all(constraint => model_meets(days, constraint)) { continue }
+        if not plan.jobs.any(job => aways.any(away => model_is_away(away, days[job]))) {
+          return true
+        }
+      }
+    }
+  }
+
+  false
+}
+
+fn model_is_away(away: Away, day: Int) -> Bool {
+  away.first <= day <= away.last and away.weekdays[(day + 70) % 7]
+}
+
+test "the lines that clash can't all be met, and none can be spared" (drawn: AwayPlan) {
+  set_time_limit(120s)
+
+  // Pinning a job near the away days makes a clash likely.
+  var pinned = drawn
+  if pinned.ranges.size < 4 and pinned.jobs.first() is some(job) {
+    pinned.ranges.push((job, none, -1, 1))
+  }
+
+  plan = pinned.plan()
+  all: List<Size> = List.filled_by(plan.lines.size, index => index + 1)
+  has_loop = not model_fits(Plan { ..plan, aways: [] }, all)
+  match solve(plan) {
+    :windows(_) => expect model_fits(plan, all)
+    :contradiction(_) => expect has_loop
+    :clash(lines) => {
+      expect not has_loop and not model_fits(plan, lines) and lines.is_sorted()
+      for spared in lines {
+        expect model_fits(plan, lines.filter(line => line != spared))
+      }
+    }
+  }
+}
+
+test "a clash may need many lines, among many that it doesn't" {
+  aways = List.filled_by(100, day => Away {
+    line: day + 2,
+    first: day,
+    last: day,
+    weekdays: every_weekday,
+  })
+
+  constraints: List<Constraint> = [date(0, :at_least, 37), date(0, :at_most, 70)]
+  plan = Plan { steps: ["a"], jobs: [0], constraints, aways, lines: List.filled(120, "") }
+  expect solve(plan) == :clash([Size(1)][..] + List.filled_by(34, at => Size(at + 39)))
 }

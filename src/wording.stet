@@ -86,3 +86,24 @@ spec fn states(words: [u8], plan: Plan, constraint: Constraint) -> Bool {
 spec fn in_days(count: Int) -> [u8] {
   signed_decimal(count) + if count == 1 or count == -1 { " day" } else { " days" }
 }
+
+// True if the text has a table that quotes just these lines of the plan, each beside its number.
+pub spec fn shows_clash(text: [u8], plan: Plan, lines: [Size]) -> Bool {
+  any rows: List<List<Text>> {
+    quotes_lines(rows, plan, lines)
+      and unicode.format_table(rows, []) returns _
+      and text
+        == "This plan can't work with your away days. These lines clash:\n\n"
+          + unicode.format_table(rows, [])
+          + "\nWithout any one of them, the others fit.\n"
+  }
+}
+
+spec fn quotes_lines(rows: [List<Text>], plan: Plan, lines: [Size]) -> Bool {
+  rows.size == lines.size and every at, line in lines {
+    1 <= line <= plan.lines.size
+      and rows[at] is [number, words]
+      and number == "line " + signed_decimal(line)
+      and words == plan.lines[line - 1]
+  }
+}
