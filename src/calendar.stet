@@ -100,6 +100,28 @@ pub fn parse_day(word: [u8]) -> Days? {
   date.day_number()
 }
 
+// Reads a weekday's name in lower case, and gives the first day from day 0 that falls on it.
+pub fn parse_weekday(word: [u8]) -> Size? {
+  claim if result is some(day) { day < 7 }
+  claim every day in 0..7 {
+    (result is some(found) and found == day) == (word == weekday_name(day).lower_ascii())
+  }
+
+  claim never panics
+  claim terminates
+
+  match word {
+    "thu" => 0
+    "fri" => 1
+    "sat" => 2
+    "sun" => 3
+    "mon" => 4
+    "tue" => 5
+    "wed" => 6
+    else => none
+  }
+}
+
 // Gaps can add up to a day outside a Date's years. The calendar repeats every 400 years, weekdays
 // and all, so any day is written by way of its twin in the 400 years from 1970.
 pub fn date_text(day: Int) -> Text {

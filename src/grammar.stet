@@ -39,10 +39,11 @@ spec fn folded(name: [u8]) -> [u8] {
   }
 }
 
-// True if the plan has the step that the line lists, or a constraint from the line.
+// True if the plan has the step that the line lists, or a constraint or away days from the line.
 pub spec fn has_line(plan: Plan, number: Int, line: [u8]) -> Bool {
   (listed_name(line) is some(name) and any step in plan.steps { step == name })
     or any constraint in plan.constraints { constraint.line == number }
+    or any away in plan.aways { away.line == number }
 }
 
 pub spec fn is_blank_or_comment(line: [u8]) -> Bool { line.size == 0 or line[0] == '#' }
@@ -96,6 +97,32 @@ spec fn step_called(steps: [List<u8>], name: [u8]) -> Size? {
   Size.of(try steps.find_where(step => key_of(step) == key_of(name)))
 }
 
+// The away days that the first `count` lines give, in order.
+pub spec fn aways_in(plan_lines: [List<u8>], count: Int) -> List<Away> {
+  opaque
+  range_list(0, count).flat_map(at => aways_at(plan_lines, at))
+}
+
+spec fn aways_at(plan_lines: [List<u8>], at: Int) -> List<Away> {
+  line = plan_lines.get(at) else return []
+  number = Size.of(at + 1) else return []
+  aways_on(number, line)
+}
+
+spec fn aways_on(number: Size, line: [u8]) -> List<Away> {
+  if after_keyword(line, "away") is some(rest) and away_in(number, rest) is some(away) {
+    [away]
+  } else {
+    []
+  }
+}
+
+// The first away line of a plan that has no job for it to apply to.
+pub spec fn idle_away(plan_lines: [List<u8>]) -> Away? {
+  if jobs_in(plan_lines, plan_lines.size).size > 0 { return none }
+  aways_in(plan_lines, plan_lines.size).first()
+}
+
 pub spec fn is_understood(plan_lines: [List<u8>], at: Int) -> Bool {
   meaning_at(plan_lines, at) is not none
 }
@@ -121,6 +148,10 @@ spec fn meaning(steps: [List<u8>], number: Size, line: [u8]) -> List<Constraint>
     } else {
       none
     }
+  }
+
+  if after_keyword(line, "away") is some(rest) {
+    return if away_in(number, rest) is none { none } else { some([]) }
   }
 
   if after_keyword(line, "date") is some(rest) {
@@ -190,6 +221,42 @@ spec fn dates_in(text: [u8]) -> Range? {
   if words[2] == "before" { return Range { fewest: none, most: try date_in(words[3]) } }
   none
 }
+
+spec fn away_in(line: Size, text: [u8]) -> Away? {
+  opaque
+  words = text.lower_ascii().word_list()
+  first = try date_in(try words.first())
+  if words.size == 1 {
+    return Away { line, first, last: first, weekdays: [true; 7] }
+  }
+
+  if words.size < 3 or words[1] != "to" { return none }
+  last = try date_in(words[2])
+  if first > last { return none }
+  if words.size == 3 { return Away { line, first, last, weekdays: [true; 7] } }
+  if words.size < 5 or words[3] != "on" { return none }
+  Away { line, first, last, weekdays: try weekdays_in(words[4..]) }
+}
+
+spec fn weekdays_in(words: [List<u8>]) -> Weekdays? {
+  if not (every word in words {
+    any day in 0..7 { word == weekday_word(day) }
+  }) {
+    return none
+  }
+
+  [
+    words.has(weekday_word(0)),
+    words.has(weekday_word(1)),
+    words.has(weekday_word(2)),
+    words.has(weekday_word(3)),
+    words.has(weekday_word(4)),
+    words.has(weekday_word(5)),
+    words.has(weekday_word(6)),
+  ]
+}
+
+spec fn weekday_word(day: Int) -> [u8] { calendar.weekday_name(day).lower_ascii() }
 
 spec fn days_in(word: [u8]) -> Days? {
   number = try parsed_int(word)

@@ -1,6 +1,6 @@
 // queen-windows [FILE]
 //
-// Reads a queen rearing plan, and prints each step's window or a loop that contradicts itself.
+// Reads a queen rearing plan, and prints each step's windows or the reason why it can't work.
 import cli
 import io
 import system
@@ -9,8 +9,9 @@ import ./plan { Plan }
 import ./report
 import ./solver
 
-// Prints the earliest and latest date for each step of raising queens, or a loop of constraints
-// that contradict one another.
+// Prints the earliest and latest date for each step of raising queens, with a row for each unbroken
+// run of days. If the plan can't work, prints a loop of constraints that contradict one another, or
+// the lines that clash with your away days.
 //
 // Each line of the plan is blank, a # comment, or one of these:
 //
@@ -18,6 +19,10 @@ import ./solver
 //   job NAME
 //   gap NAME -> NAME: 9 days | 9 to 10 days | at least 9 days | at most 10 days
 //   date NAME: DATE | DATE to DATE | on or after DATE | on or before DATE
+//   away DATE | DATE to DATE | DATE to DATE on Mon Tue Wed Thu Fri Sat Sun
+//
+// A job is a step that needs you there, so it's kept off every away day. A plain step may fall on
+// any day. An away range includes both ends, and "on" keeps just the weekdays that you list.
 //
 // Dates are written like 2027-05-01. Exits with 0 if the plan works, 1 if it can't, 2 if it can't
 // be read, and 3 if the answer can't be written.

@@ -116,7 +116,7 @@ test "a plan that can't be read gets a reason, and no windows" with scenarios {
 
 test "each kind of mistake gets its own reason" with scenarios {
   (line, reason) = each(
-    ("stop b", "a line has to begin with step, job, gap, date or #"),
+    ("stop b", "a line has to begin with step, job, gap, date, away or #"),
     ("step b: c", `a step needs a name, with no ":" or "->" in it`),
     ("step A", `there is already a step called "A"`),
     (
@@ -125,6 +125,15 @@ test "each kind of mistake gets its own reason" with scenarios {
     ),
     ("gap a -> a: 1.5 days", `"1.5" isn't a whole number of days from -3652424 to 3652424`),
     ("date a: 2027-02-29", `"2027-02-29" isn't a real date, written like 2027-05-01`),
+    (
+      "away 2027-05-01 on Mon",
+      `expected "away" and then "DATE", "DATE to DATE" or "DATE to DATE on Mon Tue", with dates like 2027-05-01`,
+    ),
+    ("away 2027-05-02 to 2027-05-01", "these away days end before they begin"),
+    (
+      "away 2027-05-01 to 2027-05-02 on Monday",
+      `"monday" isn't Mon, Tue, Wed, Thu, Fri, Sat or Sun`,
+    ),
   )
   with_tool(() => {
     expect run_command("", input: "step a\n{line}\nanother mistake") == refused("line 2: {reason}")
@@ -133,7 +142,10 @@ test "each kind of mistake gets its own reason" with scenarios {
 
 test "the help gives the plan's format" with scenarios {
   with_tool(() => {
-    expect run_command("--help").stdout.contains("gap NAME -> NAME")
+    help = run_command("--help").stdout
+    for form in ["gap NAME -> NAME", "job NAME", "DATE to DATE on Mon"] {
+      expect help.contains(form)
+    }
   })
 }
 

@@ -2,12 +2,13 @@
 // never cuts a name out of a line: it tries each of the steps there instead.
 import time
 import unicode
-import ./plan { Constraint, Days, Plan, Side }
+import ./plan { Away, Constraint, Days, Plan, Side }
 
 pub type Reading = plan(Plan) | bad_line(Int)
 
 pub fn read(text: Str) -> Reading {
   var steps = List<Text>(), jobs = List<Size>(), constraints = List<Constraint>()
+  var aways = List<Away>()
   for index, line in plain_lines(text) {
     lowered = line.lower_ascii()
     if line == "" or line.starts_with("#") { continue }
@@ -21,12 +22,15 @@ pub fn read(text: Str) -> Reading {
 
       if is_job { jobs.push(steps.size) }
       steps.push(name)
+    } else if lowered.strip_prefix("away ") is some(days) {
+      aways.push(away_on(days, index + 1) else return :bad_line(index + 1))
     } else {
       constraints.append(constraints_on(lowered, index + 1, steps) else return :bad_line(index + 1))
     }
   }
 
-  :plan(Plan { steps, jobs, constraints })
+  if aways.size > 0 and jobs.size == 0 { return :bad_line(aways[0].line) }
+  :plan(Plan { steps, jobs, constraints, aways, lines: plain_lines(text) })
 }
 
 // The lines, with one space between their words.
@@ -78,6 +82,20 @@ fn sides_in(range: Str, from: Str, until: Str, value: fn(Str) -> Days?) -> List<
   if range.strip_prefix(until) is some(word) { return [(:at_most, try value(word))] }
   (first, last) = range.cut_text(" to ")
   [(:at_least, try value(first)), (:at_most, try value(last else first))]
+}
+
+fn away_on(text: Str, line: Size) -> Away? {
+  (range, listed) = text.cut_text(" on ")
+  (from, until) = range.cut_text(" to ")
+  first = try day_in(from)
+  last = try day_in(until else from)
+  if last < first or (listed is not none and until is none) { return none }
+
+  names = ["mon", "tue", "wed", "thu", "fri", "sat", "sun"]
+  monday = 20_941  // 2027-05-03
+  var weekdays = [listed is none; 7]
+  for word in (listed else "").words() { weekdays[(monday + try names.find(word)) % 7] = true }
+  Away { line, first, last, weekdays }
 }
 
 fn day_in(word: Str) -> Days? {

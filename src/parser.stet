@@ -4,12 +4,13 @@
 //   job NAME
 //   gap NAME -> NAME: 9 days | 9 to 10 days | at least 9 days | at most 10 days
 //   date NAME: DATE | DATE to DATE | on or after DATE | on or before DATE
+//   away DATE | DATE to DATE | DATE to DATE on WEEKDAY...
 part grammar, proofs/parser
 
 import unicode
 import ./calendar
 import ./lines
-import ./plan { Constraint, Days, Plan, max_days }
+import ./plan { Away, Constraint, Days, Plan, Weekdays, every_weekday, max_days }
 
 const byte_order_mark = "\u{feff}"
 
@@ -20,21 +21,29 @@ pub type Problem =
   | bad_name
   | bad_gap
   | bad_date_line
+  | bad_away
+  | backward_away
+  | no_job
   | repeated_step(Text)
   | unknown_step(Text)
   | bad_days(Text)
   | bad_date(Text)
+  | bad_weekday(Text)
 
 pub fn Problem.message(self) -> Text {
   match self {
-    :unknown_keyword => "a line has to begin with step, job, gap, date or #"
+    :unknown_keyword => "a line has to begin with step, job, gap, date, away or #"
     :bad_name => `a step needs a name, with no ":" or "->" in it`
     :bad_gap => `expected "gap STEP -> STEP:" and then "9 days", "9 to 10 days", "at least 9 days" or "at most 10 days"`
     :bad_date_line => `expected "date STEP:" and then "DATE", "DATE to DATE", "on or after DATE" or "on or before DATE", with dates like 2027-05-01`
+    :bad_away => `expected "away" and then "DATE", "DATE to DATE" or "DATE to DATE on Mon Tue", with dates like 2027-05-01`
+    :backward_away => "these away days end before they begin"
+    :no_job => `away days only apply to jobs, and there are none: write "job" in place of "step" for each step that needs you there`
     :repeated_step(name) => "there is already a step called \"{name}\""
     :unknown_step(name) => "no step called \"{name}\" is listed above this line"
     :bad_days(word) => "\"{word}\" isn't a whole number of days from -{max_days} to {max_days}"
     :bad_date(word) => "\"{word}\" isn't a real date, written like 2027-05-01"
+    :bad_weekday(word) => "\"{word}\" isn't Mon, Tue, Wed, Thu, Fri, Sat or Sun"
   }
 }
 
@@ -44,6 +53,7 @@ type Draft {
   step_by_key: Map<Text, Size> = Map(),
   jobs: List<Size> = [],
   constraints: List<Constraint> = [],
+  aways: List<Away> = [],
 }
   claim @step_by_key.size == @steps.size
   claim every key, step in @step_by_key { step < @steps.size and key == key_of(@steps[step]) }
@@ -66,13 +76,21 @@ pub fn parse(text: Str) -> Plan {
       and result.steps.map(step => step.bytes) == steps_in(plan_lines)
       and result.jobs == jobs_in(plan_lines, plan_lines.size)
       and result.constraints == constraints_in(plan_lines, plan_lines.size)
+      and result.aways == aways_in(plan_lines, plan_lines.size)
+      and result.lines.map(line => line.bytes) == plan_lines
+      and idle_away(plan_lines) is none
   }
 
-  // It's refused only for a line that isn't understood, and that's the first such line.
+  // It's refused only for the first line that isn't understood, or if they all are, for the first
+  // away line of a plan with no job.
   claim if fails BadLine { line, .. } {
-    1 <= line <= plan_lines.size
-      and not is_understood(plan_lines, line - 1)
-      and every at in 0..line - 1 { is_understood(plan_lines, at) }
+    if every at in 0..plan_lines.size { is_understood(plan_lines, at) } {
+      idle_away(plan_lines) is some(away) and line == away.line
+    } else {
+      1 <= line <= plan_lines.size
+        and not is_understood(plan_lines, line - 1)
+        and every at in 0..line - 1 { is_understood(plan_lines, at) }
+    }
   }
 
   // No line is skipped, whatever the grammar says.
@@ -83,12 +101,14 @@ pub fn parse(text: Str) -> Plan {
   claim never panics
   claim terminates
 
-  var draft = Draft {}
+  var draft = Draft {}, tidied_lines = List<Text>()
   for index, written in lines.split(text.trim_prefix(byte_order_mark)) {
     invariant every at in 0..index { is_understood(plan_lines, at) }
     invariant draft.names() == steps_in(plan_lines[..index])
     invariant draft.jobs == jobs_in(plan_lines, index)
     invariant draft.constraints == constraints_in(plan_lines, index)
+    invariant draft.aways == aways_in(plan_lines, index)
+    invariant tidied_lines.map(line => line.bytes) == plan_lines[..index]
 
     line = index + 1
     tidied = unicode.words(written).join(" ")
@@ -96,9 +116,15 @@ pub fn parse(text: Str) -> Plan {
     prove plan_lines[index] == tidied
     proof one_more_line(plan_lines, index)
     draft.add_line(line, tidied) catch problem { fail BadLine { line, problem } }
+    tidied_lines.push(tidied)
   }
 
-  plan = Plan { steps: draft.steps, jobs: draft.jobs, constraints: draft.constraints }
+  if draft.jobs.is_empty() and draft.aways.first() is some(away) {
+    fail BadLine { line: away.line, problem: :no_job }
+  }
+
+  Draft { steps, jobs, constraints, aways, .. } = take draft
+  plan = Plan { steps, jobs, constraints, aways, lines: tidied_lines }
   proof no_line_is_skipped(plan_lines, plan)
   plan
 }
@@ -113,6 +139,7 @@ fn Draft.add_line(edit self, line: Size, text: Str) {
   }
 
   claim if succeeds { @jobs == old @jobs + jobs_on((old @steps).size, text) }
+  claim if succeeds { @aways == old @aways + aways_on(line, text) }
 
   if text.is_empty() or text.starts_with("#") { return }
 
@@ -133,6 +160,7 @@ fn Draft.add_line(edit self, line: Size, text: Str) {
       (step, some(dates)) = rest.cut(':') else fail Problem.bad_date_line
       @add_range(line, since: none, step: @find_step(step), range: parse_dates(dates))
     }
+    "away" => @aways.push(parse_away(line, rest))
     else => fail Problem.unknown_keyword
   }
 }
@@ -215,6 +243,38 @@ fn parse_dates(text: Str) -> Range {
     [date] => exactly(parse_date(date))
     else => fail Problem.bad_date_line
   }
+}
+
+fn parse_away(line: Size, text: Str) -> Away {
+  claim if succeeds { away_in(line, text) == some(result) } else { away_in(line, text) is none }
+
+  lowered = text.lower_ascii()
+  words = lowered.words().list()
+  (first, last, weekdays) = match words {
+    [date] => (parse_date(date), parse_date(date), every_weekday)
+    [from, "to", until] => (parse_date(from), parse_date(until), every_weekday)
+    [from, "to", until, "on", _, ..] =>
+      (parse_date(from), parse_date(until), parse_weekdays(words[4..]))
+    else => fail Problem.bad_away
+  }
+
+  if last < first { fail Problem.backward_away }
+  Away { line, first, last, weekdays }
+}
+
+fn parse_weekdays(words: [Str]) -> Weekdays {
+  claim if succeeds {
+    weekdays_in(words.map(word => word.bytes)) == some(result)
+  } else {
+    weekdays_in(words.map(word => word.bytes)) is none
+  }
+
+  var weekdays = [false; 7]
+  for word in words {
+    weekdays[calendar.parse_weekday(word) else fail Problem.bad_weekday(word)] = true
+  }
+
+  weekdays
 }
 
 fn exactly(days: Days) -> Range { Range { fewest: days, most: days } }

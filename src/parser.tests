@@ -108,8 +108,9 @@ test "only what can be seen of a name tells one step from another" {
           problem: :repeated_step(_),
         }
 
-        expect parse("step a\nstep {listed}\ngap a -> {used}: at least 1 day")
-          == Plan { steps: ["a", listed], constraints: [b_after_a(:at_least, 1)] }
+        lines: List<Text> = ["step a", "step {listed}", "gap a -> {used}: at least 1 day"]
+        expect parse(lines.join("\n"))
+          == Plan { steps: ["a", listed], constraints: [b_after_a(:at_least, 1)], lines }
       }
     }
   }
@@ -135,6 +136,56 @@ test "a number or a date that can't be is refused" {
   expect problem_in("date a: {date}") == :bad_date(date)
 }
 
+fn away_on_line(line: Str) -> Away { parse("job a\n{line}").aways[0] }
+
+test "each form of away line" {
+  one_day = Away { line: 2, first: may_first, last: may_first, weekdays: every_weekday }
+  expect away_on_line(each("away 2027-05-01", " AWAY\t2027-05-01 TO 2027-05-01")) == one_day
+  expect away_on_line("away 2027-05-01 to 2027-05-09") == Away { ..one_day, last: may_first + 8 }
+  expect away_on_line("away 2027-05-01 to 2027-05-01 On wed THU Wed")
+    == Away { ..one_day, weekdays: [true, false, false, false, false, false, true] }
+}
+
+test "a weekday is read as the one that's printed for its days" {
+  day = may_first + each(0..7)
+  away = away_on_line("away 2027-05-01 to 2027-05-07 on {calendar.date_text(day)[..3]}")
+  for other in 0..7 { expect away.weekdays[other] == (other == day % 7) }
+}
+
+test "an away line that's malformed or backward is refused" {
+  range = "away 2027-05-01 to 2027-05-09"
+  for line in [
+    "away",
+    "away 2027-05-01 on Mon",
+    "away 2027-05-01 to",
+    "{range} on",
+    "{range} Mon",
+  ] {
+    expect problem_in(line) == :bad_away
+  }
+
+  expect problem_in("away on or after 2027-05-01") == :bad_away
+  expect problem_in("away 2027-02-29") == :bad_date("2027-02-29")
+  expect problem_in(each("away 2027-05-02 to 2027-05-01", "away 2027-05-02 to 2027-05-01 on Sat"))
+    == :backward_away
+  word = each("monday", "mon,", "mon-fri", "on", "#")
+  expect problem_in("{range} on Tue {word}") == :bad_weekday(word)
+}
+
+test "away lines need a job, above or below them" {
+  expect parse("away 2027-05-01\njob a").aways.size == 1
+  expect parse("step a\naway 2027-05-01\naway 2027-05-02") fails BadLine {
+    line: 2,
+    problem: :no_job,
+  }
+
+  expect parse("away 2027-05-01") fails BadLine { line: 1, problem: :no_job }
+  expect parse("step a\naway 2027-05-01\njobs b") fails BadLine {
+    line: 3,
+    problem: :unknown_keyword,
+  }
+}
+
 const every_form = """
   step a
   # b
@@ -148,6 +199,10 @@ const every_form = """
   date b c: on or after 2028-03-01
   date a: on or before 2028-12-31
   date a: 2028-03-01
+  away 2028-03-09
+  away 2028-03-01 to 2028-03-09
+  away 2028-03-01 to 2028-03-30 on Mon Tue Wed Thu Fri Sat Sun
+  away 2028-03-01 to 2028-03-01 on Sun
   """
 
 fn reading_of(text: Str) -> model.Reading {

@@ -9,6 +9,7 @@ proof fn one_more_line(plan_lines: [List<u8>], at: Int) {
   require 0 <= at < plan_lines.size
   claim steps_in(plan_lines[..at + 1]) == steps_in(plan_lines[..at]) + steps_on(plan_lines[at])
   claim jobs_in(plan_lines, at + 1) == jobs_in(plan_lines, at) + jobs_at(plan_lines, at)
+  claim aways_in(plan_lines, at + 1) == aways_in(plan_lines, at) + aways_at(plan_lines, at)
   claim constraints_in(plan_lines, at + 1)
     == constraints_in(plan_lines, at) + (meaning_at(plan_lines, at) else [])
 }
@@ -18,6 +19,7 @@ proof fn line_says_something(steps: [List<u8>], number: Size, line: [u8]) {
     is_blank_or_comment(line)
       or listed_name(line) is not none
       or (made.size > 0 and made[0].line == number)
+      or (aways_on(number, line) is [away] and away.line == number)
   }
 }
 
@@ -25,6 +27,7 @@ proof fn no_line_is_skipped(plan_lines: [List<u8>], plan: Plan) {
   require every at in 0..plan_lines.size { is_understood(plan_lines, at) }
   require plan.steps.map(step => step.bytes) == steps_in(plan_lines)
   require plan.constraints == constraints_in(plan_lines, plan_lines.size)
+  require plan.aways == aways_in(plan_lines, plan_lines.size)
   claim every at, line in plan_lines {
     is_blank_or_comment(line) or has_line(plan, at + 1, line)
   } by {
