@@ -3,6 +3,7 @@ import server/scenarios { CommandResult, run_command, start_command, write_file 
 import ./model
 
 const spring: [u8] = embed "../examples/spring.plan"
+const season: [u8] = embed "../examples/away.plan"
 
 const spring_windows = """
   Step            Earliest        Latest
@@ -66,6 +67,187 @@ test "a line can contradict itself" with scenarios {
       """
     input = "step a\nstep b\ngap a -> b: 10 to 9 days"
     expect run_command("", input: input) == CommandResult { exit_code: 1, stdout }
+  })
+}
+
+test "plans a season around weekdays and a holiday" with scenarios {
+  with_tool(() => {
+    write_file("away.plan", season)
+    stdout = """
+      Step            Earliest        Latest
+      drone comb in   Thu 2027-04-01  Thu 2027-04-01
+      set up builder  Sat 2027-04-24  Sat 2027-04-24
+                      Sat 2027-05-01  Sat 2027-05-01
+      graft           Sun 2027-04-25  Sun 2027-04-25
+                      Sun 2027-05-02  Sun 2027-05-02
+      check take      Mon 2027-04-26  Tue 2027-04-27
+                      Mon 2027-05-03  Tue 2027-05-04
+      cells sealed    Fri 2027-04-30  Fri 2027-04-30
+                      Fri 2027-05-07  Fri 2027-05-07
+      make nucs       Sun 2027-05-02  Mon 2027-05-03
+                      Sun 2027-05-09  Mon 2027-05-10
+      move cells      Tue 2027-05-04  Tue 2027-05-04
+                      Tue 2027-05-11  Tue 2027-05-11
+      emerge          Fri 2027-05-07  Fri 2027-05-07
+                      Fri 2027-05-14  Fri 2027-05-14
+      mating          Mon 2027-05-17  Fri 2027-05-28
+      check eggs      Mon 2027-05-24  Tue 2027-05-25
+                      Sat 2027-05-29  Tue 2027-06-01
+      cage queens     Mon 2027-05-31  Tue 2027-06-01
+                      Sat 2027-06-05  Tue 2027-06-08
+                      Sat 2027-06-12  Tue 2027-06-15
+
+      """
+    expect run_command("away.plan") == CommandResult { stdout }
+  })
+}
+
+test "a step with holes may be open-ended at both ends" with scenarios {
+  with_tool(() => {
+    input = """
+      away 2027-05-10 to 2027-05-12
+      job graft
+      step emerge
+      step order cages
+      gap graft -> emerge: 12 days
+      AWAY 2027-05-13
+      away 2027-05-11 to 2027-05-12
+      away 2027-05-15 to 2027-05-22 on sat SAT
+
+      """
+    stdout = """
+      Step         Earliest        Latest
+      graft        open-ended      Sun 2027-05-09
+                   Fri 2027-05-14  Fri 2027-05-14
+                   Sun 2027-05-16  Fri 2027-05-21
+                   Sun 2027-05-23  open-ended
+      emerge       open-ended      Fri 2027-05-21
+                   Wed 2027-05-26  Wed 2027-05-26
+                   Fri 2027-05-28  Wed 2027-06-02
+                   Fri 2027-06-04  open-ended
+      order cages  open-ended      open-ended
+
+      """
+    expect run_command("", input: input) == CommandResult { stdout }
+  })
+}
+
+test "a plain step gets holes from the jobs around it" with scenarios {
+  with_tool(() => {
+    input = """
+      job graft
+      job move cells
+      step emerge
+      job check eggs
+      gap graft -> move cells: 9 to 10 days
+      gap graft -> emerge: 12 days
+      gap emerge -> check eggs: at least 10 days
+      date graft: 2027-05-01 to 2027-05-07
+      away 2027-05-13 to 2027-05-14
+      away 2027-05-22 to 2027-05-24
+      away 2027-05-29
+
+      """
+    stdout = """
+      Step        Earliest        Latest
+      graft       Sat 2027-05-01  Mon 2027-05-03
+                  Wed 2027-05-05  Fri 2027-05-07
+      move cells  Mon 2027-05-10  Wed 2027-05-12
+                  Sat 2027-05-15  Mon 2027-05-17
+      emerge      Thu 2027-05-13  Sat 2027-05-15
+                  Mon 2027-05-17  Wed 2027-05-19
+      check eggs  Tue 2027-05-25  Fri 2027-05-28
+                  Sun 2027-05-30  open-ended
+
+      """
+    expect run_command("", input: input) == CommandResult { stdout }
+  })
+}
+
+test "shows just the lines that clash with the away days" with scenarios {
+  with_tool(() => {
+    input = """
+      job graft
+      job move cells
+      step emerge
+      gap graft -> move cells: 9 to 10 days
+      gap graft -> emerge: 12 days
+
+      date graft: 2027-05-01 to 2027-05-16
+      # Weekends only, and a holiday
+      away 2027-07-10 to 2027-07-18
+      away 2027-04-01 to 2027-08-31 on Mon Tue Wed Thu Fri
+
+      """
+    stdout = """
+      This plan can't work with your away days. These lines clash:
+
+      line 4   gap graft -> move cells: 9 to 10 days
+      line 7   date graft: 2027-05-01 to 2027-05-16
+      line 10  away 2027-04-01 to 2027-08-31 on Mon Tue Wed Thu Fri
+
+      Without any one of them, the others fit.
+
+      """
+    expect run_command("", input: input) == CommandResult { exit_code: 1, stdout }
+  })
+}
+
+test "quotes each clashing line as it was written" with scenarios {
+  with_tool(() => {
+    input = "job Graft\n  Away   2027-05-02\naway 2027-05-03\ndate  GRAFT:2027-05-01 to 2027-05-02 \naway 2027-04-28 to 2027-05-01\n"
+    stdout = """
+      This plan can't work with your away days. These lines clash:
+
+      line 2  Away 2027-05-02
+      line 4  date GRAFT:2027-05-01 to 2027-05-02
+      line 5  away 2027-04-28 to 2027-05-01
+
+      Without any one of them, the others fit.
+
+      """
+    expect run_command("", input: input) == CommandResult { exit_code: 1, stdout }
+  })
+}
+
+test "shows a loop if the gaps and dates fail by themselves" with scenarios {
+  with_tool(() => {
+    input = """
+      job graft
+      job move cells
+      away 2027-05-01
+      gap graft -> move cells: at least 9 days
+      date graft: on or after 2027-05-01
+      date move cells: on or before 2027-05-08
+
+      """
+    stdout = """
+      This plan can't work. This loop of constraints is out by 2 days:
+
+      line 5  graft is on or after Sat 2027-05-01
+      line 4  move cells is at least 9 days after graft
+      line 6  move cells is on or before Sat 2027-05-08
+
+      To mend this loop, loosen it by 2 days in all.
+
+      """
+    expect run_command("", input: input) == CommandResult { exit_code: 1, stdout }
+  })
+}
+
+test "refuses away days that run backward, or that have no job" with scenarios {
+  with_tool(() => {
+    expect run_command(
+      "",
+      input: "job graft\ndate graft: 2027-05-01\naway 2027-05-16 to 2027-05-08\n",
+    ) == refused("line 3: these away days end before they begin")
+    expect run_command(
+      "",
+      input: "step graft\naway 2027-05-01\ndate graft: 2027-05-01\naway 2027-05-08\n",
+    )
+      == refused(
+        `line 2: away days only apply to jobs, and there are none: write "job" in place of "step" for each step that needs you there`
+      )
   })
 }
 
