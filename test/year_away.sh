@@ -1,0 +1,53 @@
+#!/bin/sh
+# A hundred steps with a year of away days have to take under a second. That's counted in processor
+# time, so that a busy machine doesn't fail the test.
+set -eu
+
+expect_exit() {
+  code=0
+  (ulimit -t 1; exec "$PROGRAM" plan) > out || code=$?
+  [ "$code" -eq "$1" ] || { echo "expected exit code $1, but got $code"; exit 1; }
+}
+
+# A chain of 100 jobs, with this gap between each and the next.
+chain() {
+  awk -v gap="$1" 'BEGIN {
+    for (n = 0; n < 100; n++) print "job s" n
+    for (n = 99; n > 0; n--) print "gap s" (n - 1) " -> s" n ": " gap " days"
+  }'
+}
+
+# A line for every day of 2027, or for every second one, and so on.
+away_every() {
+  awk -v stride="$1" 'BEGIN {
+    split("31 28 31 30 31 30 31 31 30 31 30 31", sizes)
+    for (month = 1; month <= 12; month++)
+      for (day = 1; day <= sizes[month]; day++)
+        if (count++ % stride == 0) printf "away 2027-%02d-%02d\n", month, day
+  }'
+}
+
+# Each job can take any of the 182 free days in the year, or any day outside it.
+{ chain '1 to 3'; away_every 2; } > plan
+expect_exit 0
+[ "$(wc -l < out)" -eq $((1 + 100 * 184)) ]
+[ "$(sed -n 3p out)" = '      Sat 2027-01-02  Sat 2027-01-02' ]
+
+# Every gap, date and away line is part of the clash.
+{
+  chain 0
+  away_every 1
+  echo 'date s0: on or after 2027-01-01'
+  echo 'date s99: on or before 2027-12-31'
+} | sed '1,99s/^job/step/' > plan
+expect_exit 1
+[ "$(grep -c '^line ' out)" -eq $((99 + 365 + 2)) ]
+
+# Away days that go on to the end of the calendar cost nothing where no job can reach them.
+{
+  chain 7
+  echo 'away 0000-01-01 to 9999-12-31 on Mon Tue Wed Thu Fri'
+  echo 'date s0: 2027-01-01 to 2027-01-31'
+} > plan
+expect_exit 0
+[ "$(wc -l < out)" -eq $((1 + 100 * 5)) ]
