@@ -1,28 +1,62 @@
 // Finds the days on which the beekeeper isn't away. Its size depends on the number of away lines,
 // and not on how long they last.
-import ./plan { Away, Weekdays }
-import ./window { Window }
+part proofs/free_days
+
+import ./plan { Away, Weekdays, is_away, max_days }
+import ./window { Day, Window }
 
 // From `first` until the next period begins, the same weekdays are away each week.
 data Period { first: Int, away_on: Weekdays }
 
 // The periods are in order, and every day before the first one is free.
-pub type FreeDays { periods: List<Period> }
+pub type FreeDays { periods: List<Period>, pub readonly aways: ProofOnly<List<Away>> }
+  claim has_edges(@periods, @aways)
+  claim every period in @periods { is_marked(period, @aways) }
+
+// True if the run has no away day, and begins where an away line could begin or end, if at all.
+pub spec fn is_free(run: Window, aways: [Away]) -> Bool {
+  (if run.earliest is some(earliest) { -max_days <= earliest <= max_days + 1 }) and every day: Day {
+    if run.has(day.number) { not is_away(aways, day.number) }
+  }
+}
 
 pub fn FreeDays.new(aways: [Away]) -> FreeDays {
+  claim result.aways == aways
+  claim never panics
+  claim terminates
+
   edges = (aways.map(away => Int(away.first)) + aways.map(away => away.last + 1)).sorted()
   var periods = edges.map(first => Period { first, away_on: [false; 7] })
-  for away in aways {
+  prove has_edges(periods, aways)
+  for done, away in aways {
+    invariant periods.size == edges.size and every at, period in periods {
+      period.first == edges[at] and is_marked(period, aways[..done])
+    }
+
+    spec before = periods
     for index in edges.partition_point(edge => edge < away.first)..edges.size {
+      invariant periods.size == edges.size and every at, period in periods {
+        period.first == edges[at] and every weekday in 0..7 {
+          period.away_on[weekday]
+            == (before[at].away_on[weekday] or (at < index and marks(away, edges[at], weekday)))
+        }
+      }
+
       if edges[index] > away.last { break }
       periods[index].away_on = either(periods[index].away_on, away.weekdays)
     }
+
+    prove every at, period in periods { is_marked(period, aways[..done + 1]) } by {
+      one_more_away(before[at], period, aways, done)
+    }
   }
 
-  FreeDays { periods }
+  FreeDays { periods, aways: proof_only(aways) }
 }
 
 fn either(a: Weekdays, b: Weekdays) -> Weekdays {
+  claim every weekday in 0..7 { result[weekday] == (a[weekday] or b[weekday]) }
+
   var both = a
   for weekday in 0..7 { both[weekday] = a[weekday] or b[weekday] }
   both
@@ -30,15 +64,38 @@ fn either(a: Weekdays, b: Weekdays) -> Weekdays {
 
 // A run of free days that never ends.
 pub fn FreeDays.last_run(self) -> Window {
+  claim is_free(result, @aways) and result.latest is none
+  claim never panics
+  claim terminates
+
   Window { earliest: @periods.last()?.first, latest: none }
 }
 
 // A run of free days that ends on `limit`, or else on the last free day before it. The day before
 // the run may be free too.
 pub fn FreeDays.run_until(self, limit: Int) -> Window {
+  claim is_free(result, @aways)
+  claim result.latest is some(latest)
+    and result.has(latest)
+    and min(limit, -max_days - 1) <= latest <= limit
+    and every skipped in latest + 1..limit + 1 { is_away(@aways, skipped) }
+  claim never panics
+  claim terminates
+
   var day = limit
   for index in reverse 0..@periods.partition_point(period => period.first <= limit) {
+    invariant min(limit, -max_days - 1) <= day <= limit
+    invariant index == @periods.size or day < @periods[index].first
+    invariant index == 0 or @periods[index - 1].first <= day + 1
+    invariant every skipped in day + 1..limit + 1 { is_away(@aways, skipped) }
+
     period = @periods[index]
+    prove every other in period.first..day + 1 {
+      is_away(@aways, other) == period.away_on[other.floor_mod(7)]
+    } by {
+      period_decides(self, index, other)
+    }
+
     if period.run_until(day) is some(run) { return run }
     day = period.first - 1
   }
@@ -48,13 +105,39 @@ pub fn FreeDays.run_until(self, limit: Int) -> Window {
 
 // The same, within one period. It looks at no more than two weeks, since the weeks are all alike.
 fn Period.run_until(self, limit: Int) -> Window? {
+  proved require -max_days <= @first
+  claim if result is some(run) {
+    run.earliest is some(earliest)
+      and run.latest is some(latest)
+      and @first <= earliest <= latest <= limit
+      and (earliest == @first or @away_on[(earliest - 1).floor_mod(7)])
+      and (every day in earliest..latest + 1 { not @away_on[day.floor_mod(7)] })
+      and every day in latest + 1..limit + 1 { @away_on[day.floor_mod(7)] }
+  } else {
+    every day in @first..limit + 1 { @away_on[day.floor_mod(7)] }
+  }
+
+  claim never panics
+  claim terminates
+
   if @away_on == [true; 7] { return none }
   var latest = limit
-  while latest >= @first and @away_on[latest.floor_mod(7)] { latest -= 1 }
+  while latest >= @first and @away_on[latest.floor_mod(7)] {
+    invariant latest <= limit and every day in latest + 1..limit + 1 { @away_on[day.floor_mod(7)] }
+
+    latest -= 1
+  }
+
   if latest < @first { return none }
   if @away_on == [false; 7] { return Window { earliest: @first, latest } }
 
   var earliest = latest
-  while earliest > @first and not @away_on[(earliest - 1).floor_mod(7)] { earliest -= 1 }
+  while earliest > @first and not @away_on[(earliest - 1).floor_mod(7)] {
+    invariant @first <= earliest <= latest
+    invariant every day in earliest..latest + 1 { not @away_on[day.floor_mod(7)] }
+
+    earliest -= 1
+  }
+
   Window { earliest, latest }
 }

@@ -55,6 +55,10 @@ pub spec fn Away.has(self, day: Int) -> Bool {
   @first <= day <= @last and @weekdays[day.floor_mod(7)]
 }
 
+pub spec fn is_away(aways: [Away], day: Int) -> Bool {
+  any away in aways { away.has(day) }
+}
+
 pub spec fn Schedule.meets_constraints(self, plan: Plan) -> Bool {
   @days.size == plan.steps.size and every constraint in plan.constraints { @miss(constraint) == 0 }
 }

@@ -1,0 +1,44 @@
+// Why the period that a day is in says whether it's an away day.
+part of free_days
+
+spec fn has_edges(periods: [Period], aways: [Away]) -> Bool {
+  (every b in 0..periods.size {
+    every a in 0..b { periods[a].first <= periods[b].first }
+  })
+    and (every period in periods { -max_days <= period.first <= max_days + 1 })
+    and every away in aways {
+      (any period in periods { period.first == away.first })
+        and any period in periods { period.first == away.last + 1 }
+    }
+}
+
+spec fn marks(away: Away, first: Int, weekday: Int) -> Bool {
+  away.first <= first <= away.last and 0 <= weekday < 7 and away.weekdays[weekday]
+}
+
+// True if the period has just the weekdays of the away lines that span its first day.
+spec fn is_marked(period: Period, aways: [Away]) -> Bool {
+  every weekday in 0..7 {
+    period.away_on[weekday] == any away in aways { marks(away, period.first, weekday) }
+  }
+}
+
+proof fn one_more_away(before: Period, after: Period, aways: [Away], done: Int) {
+  require 0 <= done < aways.size, is_marked(before, aways[..done]), after.first == before.first
+  require every weekday in 0..7 {
+    after.away_on[weekday] == (before.away_on[weekday] or marks(aways[done], before.first, weekday))
+  }
+
+  claim is_marked(after, aways[..done + 1])
+}
+
+// No away line begins or ends inside a period.
+proof fn period_decides(free: FreeDays, index: Int, day: Int) {
+  require 0 <= index < free.periods.size, free.periods[index].first <= day
+  require index + 1 == free.periods.size or day < free.periods[index + 1].first
+  claim is_away(free.aways, day) == free.periods[index].away_on[day.floor_mod(7)]
+
+  prove every away in free.aways {
+    away.has(day) == marks(away, free.periods[index].first, day.floor_mod(7))
+  }
+}
