@@ -3,7 +3,7 @@ part of solver
 
 // Leaves out one line after another, for as long as the rest still clash. While that goes well it
 // leaves out twice as many each time, since most lines have nothing to do with the clash.
-fn clashing_lines(plan: Plan) -> List<Size> {
+fn clashing_lines(plan: Plan, example: ProofOnly<Timing>) -> List<Size> {
   var lines: List<Size> = List.filled_by(plan.lines.size, index => index + 1)
 
   // The first `needed` lines can't be spared.
@@ -11,7 +11,7 @@ fn clashing_lines(plan: Plan) -> List<Size> {
   while needed < lines.size {
     count = min(stride, lines.size - needed)
     rest = lines[..needed] + lines[needed + count..]
-    if not lines_fit(plan, rest) {
+    if not lines_fit(plan, rest, example) {
       lines = rest
       stride = 2 * count
     } else if count > 1 {
@@ -24,13 +24,16 @@ fn clashing_lines(plan: Plan) -> List<Size> {
   lines
 }
 
-fn lines_fit(plan: Plan, lines: [Size]) -> Bool {
+fn lines_fit(plan: Plan, lines: [Size], example: ProofOnly<Timing>) -> Bool {
   is_kept = Set.of(lines)
   constraints = plan.constraints.filter(constraint => is_kept.has(constraint.line))
-  sweep.can_work(Puzzle {
-    limits: constraints.map(constraint => to_limit(constraint, plan.steps.size)),
-    origin: plan.steps.size,
-    jobs: plan.jobs,
-    aways: plan.aways.filter(away => is_kept.has(away.line)),
-  })
+  sweep.can_work(
+    Puzzle {
+      limits: constraints.map(constraint => to_limit(constraint, plan.steps.size)),
+      origin: plan.steps.size,
+      jobs: plan.jobs,
+      aways: plan.aways.filter(away => is_kept.has(away.line)),
+    },
+    example,
+  )
 }

@@ -89,9 +89,12 @@ pub fn solve(plan: Plan) -> Answer {
     return :windows(unbroken_windows(plan, limits, proof_only(example)).map(window => [window]))
   }
 
-  match sweep.workable_runs(Puzzle { limits, origin, jobs: plan.jobs, aways: plan.aways }) {
+  match sweep.workable_runs(
+    Puzzle { limits, origin, jobs: plan.jobs, aways: plan.aways },
+    proof_only(example),
+  ) {
     some(windows) => :windows(windows)
-    none => :clash(clashing_lines(plan))
+    none => :clash(clashing_lines(plan, proof_only(example)))
   }
 }
 

@@ -4,62 +4,264 @@
 // If two timings both work, so does the one that gives each point the later of its two days. So
 // among those that keep a point on or before some day, one is the latest for every point at once.
 // The sweep holds that one, and pushes it further and further back.
-import ./free_days { FreeDays }
-import ./network { Limit }
-import ./plan { Away }
-import ./window { Window }
+part proofs/sweep
 
-// `origin` is the last point, and has to be on day 0. The limits mustn't contradict one another.
+import ./free_days { FreeDays }
+import ./network { Limit, Timing, meets_all }
+import ./plan { Away, is_away, max_days, max_steps }
+import ./window { Day, Window, are_runs, covers }
+
+// No chain of limits is longer than this.
+const far = (max_steps + 1) * max_days
+
+// `origin` is the last point, and has to be on day 0.
 pub data Puzzle { limits: List<Limit>, origin: Size, jobs: List<Size>, aways: List<Away> }
 
-// A puzzle, arranged for looking things up.
-type Sweep { limits_from: List<List<Limit>>, origin: Size, free_days: FreeDays }
-
-fn Sweep.new(puzzle: Puzzle) -> Sweep {
-  var limits_from = List.filled(puzzle.origin + 1, List<Limit>())
-  for limit in puzzle.limits { limits_from[limit.base].push(limit) }
-  Sweep { limits_from, origin: puzzle.origin, free_days: FreeDays(puzzle.aways) }
+pub spec fn Puzzle.is_job(self, point: Int) -> Bool {
+  any job in @jobs { job == point }
 }
 
-pub fn can_work(puzzle: Puzzle) -> Bool { Sweep(puzzle).first_slots(puzzle.jobs) is not none }
+pub spec fn Puzzle.allows(self, point: Int, day: Int) -> Bool {
+  if point == @origin { day == 0 } else { not (@is_job(point) and is_away(@aways, day)) }
+}
+
+pub spec fn Puzzle.is_solved_by(self, timing: Timing) -> Bool {
+  timing.days.size == @origin + 1
+    and meets_all(timing.days, @limits)
+    and every point, day in timing.days { @allows(point, day) }
+}
+
+pub spec fn Puzzle.can_take(self, point: Int, day: Int) -> Bool {
+  any timing: Timing {
+    @is_solved_by(timing) and timing.days.get(point) == some(day)
+  }
+}
+
+// True if the puzzle is well formed, and the example shows that its limits don't contradict one
+// another. The example needn't keep off the away days.
+pub spec fn Puzzle.has_example(self, example: Timing) -> Bool {
+  @origin <= max_steps
+    and (every job in @jobs { job < @origin })
+    and example.days.size == @origin + 1
+    and meets_all(example.days, @limits)
+    and every day in example.days { -far <= day <= far }
+}
+
+// True if the runs have just the days that the point can take.
+pub spec fn Puzzle.has_runs(self, point: Int, runs: [Window]) -> Bool {
+  are_runs(runs)
+    and (every day: Day {
+      if covers(runs, day.number) { @can_take(point, day.number) }
+    })
+    and every timing: Timing {
+      if @is_solved_by(timing) { timing.days.get(point) is some(day) and covers(runs, day) }
+    }
+}
+
+// A puzzle, arranged for looking things up.
+type Sweep {
+  limits_from: List<List<Limit>>,
+  origin: Size,
+  free_days: FreeDays,
+  puzzle: ProofOnly<Puzzle>,
+  example: ProofOnly<Timing>,
+}
+  claim @puzzle.has_example(@example) and @origin == @puzzle.origin
+  claim @free_days.aways == @puzzle.aways
+  claim @limits_from.size == @origin + 1 and every limit in @puzzle.limits {
+    limit.base <= @origin and @limits_from[limit.base].has(limit)
+  }
+  claim every base, limits in @limits_from {
+    every limit in limits { limit.base == base and @puzzle.limits.has(limit) }
+  }
+
+fn Sweep.new(puzzle: Puzzle, example: ProofOnly<Timing>) -> Sweep {
+  proved require puzzle.has_example(example)
+  claim result.puzzle == puzzle and result.example == example
+  claim never panics
+  claim terminates
+
+  var limits_from = List.filled(puzzle.origin + 1, List<Limit>())
+  for index, limit in puzzle.limits {
+    invariant limits_from.size == puzzle.origin + 1
+    invariant every at in 0..index { limits_from[puzzle.limits[at].base].has(puzzle.limits[at]) }
+    invariant every base, limits in limits_from {
+      every each in limits { each.base == base and puzzle.limits.has(each) }
+    }
+
+    limits_from[limit.base].push(limit)
+  }
+
+  Sweep {
+    limits_from,
+    origin: puzzle.origin,
+    free_days: FreeDays(puzzle.aways),
+    puzzle: proof_only(puzzle),
+    example,
+  }
+}
+
+pub fn can_work(puzzle: Puzzle, example: ProofOnly<Timing>) -> Bool {
+  proved require puzzle.has_example(example)
+  claim result == any timing: Timing { puzzle.is_solved_by(timing) }
+  claim never panics
+  claim terminates
+
+  Sweep(puzzle, example).first_slots(puzzle.jobs) is not none
+}
 
 // For each point but the origin, the runs of days that it can take, earliest first. It's none if
 // the puzzle can't work.
-pub fn workable_runs(puzzle: Puzzle) -> List<List<Window>>? {
-  sweep = Sweep(puzzle)
+pub fn workable_runs(puzzle: Puzzle, example: ProofOnly<Timing>) -> List<List<Window>>? {
+  proved require puzzle.has_example(example)
+  claim (result is not none) == any timing: Timing { puzzle.is_solved_by(timing) }
+  claim if result is some(windows) {
+    windows.size == puzzle.origin and every point, runs in windows { puzzle.has_runs(point, runs) }
+  }
+
+  claim never panics
+  claim terminates
+
+  sweep = Sweep(puzzle, example)
   slots = try sweep.first_slots(puzzle.jobs)
-  List.filled_by(puzzle.origin, point => sweep.runs_of(point, slots, reach_from(puzzle, point)))
+  var windows = List<List<Window>>()
+  for point in 0..puzzle.origin {
+    invariant windows.size == point and every done, runs in windows { puzzle.has_runs(done, runs) }
+
+    windows.push(sweep.runs_of(point, slots, reach_from(puzzle, point, example)))
+  }
+
+  windows
 }
 
 // The most days by which each point can be after this one, going by the limits alone.
-fn reach_from(puzzle: Puzzle, point: Size) -> List<Int?> {
+fn reach_from(puzzle: Puzzle, point: Size, example: ProofOnly<Timing>) -> List<Int?> {
+  proved require puzzle.has_example(example) and point < puzzle.origin
+  claim is_reach(puzzle, point, result)
+  claim never panics
+  claim terminates
+
   var start: List<Int?> = List.filled(puzzle.origin + 1, none)
   start[point] = 0
   match network.tighten(puzzle.limits, start) {
-    :settled(reach) => reach
-    :stuck(_) => panic("the limits can all be met")
+    :settled(reach) => {
+      prove every timing: Timing {
+        if timing.days.size == reach.size and meets_all(timing.days, puzzle.limits) {
+          every other, each in reach {
+            if each is some(days) { timing.days[other] <= timing.days[point] + days }
+          }
+        }
+      } by {
+        can_count_from(puzzle.limits, timing, point)
+        prove network.is_by(counted_from(timing, point).days, start)
+        prove network.is_by(counted_from(timing, point).days, reach)
+      }
+
+      reach
+    }
+    :stuck(trail) => {
+      proof network.loop_is_unmet(puzzle.limits, trail, example.days)
+      prove false  // The panic below can't be reached.
+      panic("the limits can all be met")
+    }
   }
 }
 
 // Takes a point from its latest day back to its earliest. It stops only where some point has to
 // leave its slot, so the days in between cost nothing.
 fn Sweep.runs_of(self, point: Size, first_slots: [Window], reach: [Int?]) -> List<Window> {
-  var slots = copy first_slots, runs = List<Window>()
-  loop {
-    earliest = earliest_within(slots, reach)
-    add_earlier(edit runs, Window { earliest, latest: slots[point].latest })
-    day = earliest else break
-    slots[point] = @slot_until(point, slots[point], day - 1) else break
-    if not @settle(edit slots, point) { break }
+  proved require are_settled(@puzzle, @example, first_slots) and is_reach(@puzzle, point, reach)
+  proved require every timing: Timing {
+    if @puzzle.is_solved_by(timing) { is_under(timing, first_slots) }
   }
 
+  claim @puzzle.has_runs(point, result)
+  claim never panics
+  claim terminates
+
+  var slots = copy first_slots, runs = List<Window>()
+  loop {
+    invariant are_settled(@puzzle, @example, slots) and are_runs_backward(runs)
+    invariant if runs.last() is some(later) {
+      slots[point].latest is some(end) and later.earliest is some(start) and end < start
+    }
+
+    invariant every day: Day {
+      if covers(runs, day.number) { @puzzle.can_take(point, day.number) }
+    }
+
+    invariant every timing: Timing {
+      if @puzzle.is_solved_by(timing) {
+        is_under(timing, slots) or covers(runs, timing.days[point])
+      }
+    }
+
+    decreases height(slots)
+
+    days = Window { earliest: earliest_within(slots, reach), latest: slots[point].latest }
+    proof latest_day_pulls_none_out(@puzzle, @example, slots, point, reach)
+    prove every day: Day {
+      if days.has(day.number) { @puzzle.can_take(point, day.number) }
+    } by {
+      can_take_day(@puzzle, @example, slots, point, reach, day.number)
+    }
+
+    add_earlier(edit runs, days)
+    prove every timing: Timing {
+      if @puzzle.is_solved_by(timing) {
+        (is_under(timing, slots) and days.earliest is some(start) and timing.days[point] < start)
+          or covers(runs, timing.days[point])
+      }
+    }
+
+    earliest = days.earliest else break
+    if not @push_back(edit slots, point, earliest - 1) or not @settle(edit slots, point) { break }
+  }
+
+  proof backward_runs(runs)
   runs.reversed()
 }
 
 // How far back the point with this reach can go, without pulling any point out of its slot.
 fn earliest_within(slots: [Window], reach: [Int?]) -> Int? {
+  proved require slots.size == reach.size
+  proved require every slot in slots {
+    if slot.earliest is some(day) { -far <= day <= far }
+  }
+
+  proved require every each in reach {
+    if each is some(days) { -far <= days <= far }
+  }
+
+  claim every point, slot in slots {
+    if slot.earliest is some(start) and reach[point] is some(days) {
+      result is some(day) and start - days <= day
+    }
+  }
+
+  claim if result is some(day) {
+    any point, slot in slots {
+      slot.earliest is some(start) and reach[point] is some(days) and day == start - days
+    }
+  }
+
+  claim never panics
+  claim terminates
+
   var earliest: Int? = none
   for point, slot in slots {
+    invariant every done in 0..point {
+      if slots[done].earliest is some(start) and reach[done] is some(days) {
+        earliest is some(found) and start - days <= found
+      }
+    }
+
+    invariant if earliest is some(found) {
+      any done in 0..point {
+        slots[done].earliest is some(start) and reach[done] is some(days) and found == start - days
+      }
+    }
+
     slot_start = slot.earliest else continue
     day = slot_start - (reach[point] else continue)
     earliest = max(earliest else day, day)
@@ -70,6 +272,19 @@ fn earliest_within(slots: [Window], reach: [Int?]) -> Int? {
 
 // The runs are latest first. The new days join the last one if they touch it.
 fn add_earlier(edit runs: List<Window>, days: Window) {
+  proved require are_runs_backward(runs) and not days.is_empty()
+  proved require if runs.last() is some(later) {
+    days.latest is some(end) and later.earliest is some(start) and end < start
+  }
+
+  claim are_runs_backward(runs) and runs.last() is some(last) and last.earliest == days.earliest
+  claim every day: Day {
+    covers(runs, day.number) == (covers(old runs, day.number) or days.has(day.number))
+  }
+
+  claim never panics
+  claim terminates
+
   if runs.last() is some(later) and days.latest is some(day) and later.earliest == some(day + 1) {
     runs[runs.size - 1].earliest = days.earliest
   } else {
@@ -80,36 +295,141 @@ fn add_earlier(edit runs: List<Window>, days: Window) {
 // Each point has a slot: a run of days that ends on its latest day, and has no day that's barred
 // to it. These are the slots before any point is pushed back, or none if the puzzle can't work.
 fn Sweep.first_slots(self, jobs: [Size]) -> List<Window>? {
+  proved require jobs == @puzzle.jobs
+  claim (result is not none) == any timing: Timing { @puzzle.is_solved_by(timing) }
+  claim if result is some(slots) {
+    are_settled(@puzzle, @example, slots) and every timing: Timing {
+      if @puzzle.is_solved_by(timing) { is_under(timing, slots) }
+    }
+  }
+
+  claim never panics
+  claim terminates
+
+  last_run = @free_days.last_run()
   var slots = List.filled(@origin + 1, Window { earliest: none, latest: none })
-  for job in jobs { slots[job] = @free_days.last_run() }
+  for index, job in jobs {
+    invariant slots.size == @origin + 1
+    invariant every at in 0..index { slots[jobs[at]] == last_run }
+    invariant every point, slot in slots {
+      slot.latest is none
+        and (slot.earliest is none or (slot == last_run and @puzzle.is_job(point)))
+    }
+
+    slots[job] = last_run
+  }
+
   slots[@origin] = Window { earliest: 0, latest: 0 }
-  if @settle(edit slots, @origin) { slots } else { none }
+  prove every point, slot in slots { is_slot(@puzzle, point, slot) }
+  prove every timing: Timing {
+    if @puzzle.is_solved_by(timing) { is_under(timing, slots) }
+  }
+
+  if not @settle(edit slots, @origin) { return none }
+  proof latest_timing_works(@puzzle, @example, slots, 6 * far)
+  slots
 }
 
-// What's left of a point's slot if it can't be after `day`. A job that's pushed out of its slot
-// gets an earlier one, but the origin has no other.
-fn Sweep.slot_until(self, point: Size, slot: Window, day: Int) -> Window? {
-  if (slot.earliest else day) <= day { return Window { ..slot, latest: day } }
-  if point == @origin { none } else { @free_days.run_until(day) }
+// Cuts a point's slot off after `day`. A job that's pushed out of its slot gets an earlier one, but
+// the origin has no other, and then this returns false.
+fn Sweep.push_back(self, edit slots: List<Window>, point: Size, day: Int) -> Bool {
+  proved require are_slots(@puzzle, @example, slots) and point < slots.size
+  proved require @example.days[point] - 4 * far
+    <= day
+    <= 3 * far + (dated_count(slots) + 1) * max_days
+  proved require if slots[point].latest is some(latest) { day < latest }
+  claim if result {
+    are_slots(@puzzle, @example, slots)
+      and slots == (old slots).with_item_at(point, slots[point])
+      and slots[point].latest is some(latest)
+      and latest <= day
+      and height(slots) < height(old slots)
+  }
+
+  // No timing that works is lost, unless it has the point after `day`.
+  claim every timing: Timing {
+    if @puzzle.is_solved_by(timing) and is_under(timing, old slots) and timing.days[point] <= day {
+      result and is_under(timing, slots)
+    }
+  }
+
+  claim never panics
+  claim terminates
+
+  if (slots[point].earliest else day) <= day {
+    slots[point].latest = day
+  } else if point == @origin {
+    proof slot_allows(@puzzle, point, slots[point], Day { number: slots[point].earliest else 0 })
+    return false
+  } else {
+    slots[point] = @free_days.run_until(day)
+  }
+
+  prove is_slot(@puzzle, point, slots[point])
+  prove dated_count(slots)
+    == dated_count(old slots) + if (old slots)[point].latest is none { 1 } else { 0 }
+  true
 }
 
 // After `moved` has been pushed back, pushes back the other points until every limit is met again.
 // Returns false if that would move the origin.
 fn Sweep.settle(self, edit slots: List<Window>, moved: Size) -> Bool {
+  proved require are_slots(@puzzle, @example, slots) and moved < slots.size
+  proved require every limit in @puzzle.limits { holds(slots, limit) or limit.base == moved }
+  claim if result {
+    are_settled(@puzzle, @example, slots)
+      and is_no_later(slots, old slots)
+      and height(slots) <= height(old slots)
+  }
+
+  // No timing that works is lost.
+  claim every timing: Timing {
+    if @puzzle.is_solved_by(timing) and is_under(timing, old slots) {
+      result and is_under(timing, slots)
+    }
+  }
+
+  claim never panics
+  claim terminates
+
   var queue = Deque<Size>(), is_queued = List.filled(slots.size, false)
   queue.push_back(moved)
   is_queued[moved] = true
-  while queue.pop_front() is some(base) {
+  loop {
+    invariant are_slots(@puzzle, @example, slots) and keeps_timings(@puzzle, slots, old slots)
+    invariant is_no_later(slots, old slots) and height(slots) <= height(old slots)
+    invariant is_queued.size == slots.size and flags_queue(is_queued, queue.items())
+    invariant every limit in @puzzle.limits { holds(slots, limit) or is_queued[limit.base] }
+    decreases (height(slots), queue.size)
+
+    base = queue.pop_front() else return true
     is_queued[base] = false
-    base_day = slots[base].latest else continue
-    for limit in @limits_from[base] {
-      allowed = base_day + limit.most
+    spec start_height = height(slots)
+    spec start_size = queue.size
+    for index, limit in @limits_from[base] {
+      invariant are_slots(@puzzle, @example, slots) and keeps_timings(@puzzle, slots, old slots)
+      invariant is_no_later(slots, old slots)
+      invariant height(slots) < start_height
+        or (height(slots) == start_height and queue.size == start_size)
+      invariant is_queued.size == slots.size and flags_queue(is_queued, queue.items())
+      invariant every other in @puzzle.limits {
+        holds(slots, other) or is_queued[other.base] or other.base == base
+      }
+
+      invariant is_queued[base] or every at in 0..index { holds(slots, @limits_from[base][at]) }
+
+      allowed = (slots[base].latest else continue) + limit.most
       if slots[limit.point].latest is some(day) and day <= allowed { continue }
-      slots[limit.point] = @slot_until(limit.point, slots[limit.point], allowed) else return false
+      prove @puzzle.limits.has(limit) and limit.base == base
+      prove every timing: Timing {
+        if @puzzle.is_solved_by(timing) and is_under(timing, slots) {
+          timing.days[limit.point] <= allowed
+        }
+      }
+
+      if not @push_back(edit slots, limit.point, allowed) { return false }
       if not is_queued[limit.point] { queue.push_back(limit.point) }
       is_queued[limit.point] = true
     }
   }
-
-  true
 }

@@ -6,11 +6,18 @@ fn away(first: Days, last: Days, weekdays: Weekdays = every_weekday) -> Away {
   Away { line: 1, first, last, weekdays }
 }
 
+// An example is only there for the proofs, and a test never works it out.
+fn works(puzzle: Puzzle) -> Bool { can_work(puzzle, proof_only(Timing { days: [] })) }
+
+fn runs_in(puzzle: Puzzle) -> List<List<Window>>? {
+  workable_runs(puzzle, proof_only(Timing { days: [] }))
+}
+
 test "a job needs a free day, and a plain step doesn't" {
   limits = [limit(0, 1, 12), limit(1, 0, -10)]
-  expect can_work(Puzzle { limits, origin: 1, jobs: [0], aways: [away(11, 12)] })
-  expect not can_work(Puzzle { limits, origin: 1, jobs: [0], aways: [away(10, 12)] })
-  expect can_work(Puzzle { limits, origin: 1, jobs: [], aways: [away(10, 12)] })
+  expect works(Puzzle { limits, origin: 1, jobs: [0], aways: [away(11, 12)] })
+  expect not works(Puzzle { limits, origin: 1, jobs: [0], aways: [away(10, 12)] })
+  expect works(Puzzle { limits, origin: 1, jobs: [], aways: [away(10, 12)] })
 }
 
 test "two jobs can push each other back, week after week" {
@@ -18,15 +25,14 @@ test "two jobs can push each other back, week after week" {
   a_day_apart = [limit(1, 0, 1), limit(0, 1, -1), limit(1, 2, 699)]
   first = each(-1, 0)
   limits = a_day_apart[..] + [limit(2, 0, -first)]
-  expect can_work(Puzzle { limits, origin: 2, jobs: [0, 1], aways: [only_thursdays] })
-    == (first < 0)
+  expect works(Puzzle { limits, origin: 2, jobs: [0, 1], aways: [only_thursdays] }) == (first < 0)
 }
 
 fn run(earliest: Int?, latest: Int?) -> Window { Window { earliest, latest } }
 
 test "a job's holes are passed on to a plain step, unless its gap is loose enough to cover them" {
   limits = [limit(1, 0, 5), limit(0, 1, -5), limit(2, 0, 7), limit(0, 2, -5)]
-  expect workable_runs(Puzzle { limits, origin: 3, jobs: [0], aways: [away(10, 11), away(20, 22)] })
+  expect runs_in(Puzzle { limits, origin: 3, jobs: [0], aways: [away(10, 11), away(20, 22)] })
     == some([
       [run(none, 9), run(12, 19), run(23, none)],
       [run(none, 14), run(17, 24), run(28, none)],
@@ -37,7 +43,7 @@ test "a job's holes are passed on to a plain step, unless its gap is loose enoug
 test "the longest gaps carry a hole past the ends of the calendar" {
   limits = [limit(1, 0, max_days), limit(0, 1, -max_days)]
   aways = [away(-max_days, -max_days), away(max_days, max_days)]
-  runs = workable_runs(Puzzle { limits, origin: 2, jobs: [0], aways }) else []
+  runs = runs_in(Puzzle { limits, origin: 2, jobs: [0], aways }) else []
   expect runs[1] == [run(none, -1), run(1, 2 * max_days - 1), run(2 * max_days + 1, none)]
 }
 
@@ -57,7 +63,7 @@ data SmallPuzzle {
   aways: List<(NearDay, NearDay, Weekdays)>,
 } where limits.size <= 7, jobs.size <= 4, aways.size <= 3
 
-// Leaves out each limit that contradicts those before it, as a Puzzle has to.
+// Leaves out each limit that contradicts those before it, as the sweep requires.
 fn SmallPuzzle.puzzle(self) -> Puzzle {
   var limits = List<Limit>()
   for (point, base, most) in @limits {
@@ -93,8 +99,8 @@ test "agrees with trying every timing" (drawn: SmallPuzzle) {
   set_time_limit(120s)
   puzzle = drawn.puzzle()
   workable = workable_days(puzzle)
-  expect can_work(puzzle) == not workable[0].is_empty()
-  expect workable_runs(puzzle)
+  expect works(puzzle) == not workable[0].is_empty()
+  expect runs_in(puzzle)
     == if workable[0].is_empty() { none } else { some(workable.map(days => model_runs(days))) }
 }
 
