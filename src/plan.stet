@@ -30,7 +30,9 @@ pub data Plan {
 }
   where steps.size <= max_steps,
     every job in jobs { job < steps.size },
-    every constraint in constraints { constraint.is_among(steps.size) }
+    every constraint in constraints { constraint.is_among(steps.size) },
+    every constraint in constraints { 1 <= constraint.line <= lines.size },
+    every away in aways { 1 <= away.line <= lines.size }
 
 pub fn Constraint.is_among(self, step_count: Size) -> Bool {
   @step < step_count and (@since is not some(since) or since < step_count)
@@ -69,6 +71,23 @@ pub spec fn Schedule.avoids(self, away: Away, jobs: [Size]) -> Bool {
 
 pub spec fn Schedule.works_for(self, plan: Plan) -> Bool {
   @meets_constraints(plan) and every away in plan.aways { @avoids(away, plan.jobs) }
+}
+
+// True if the schedule would work for the plan, were these its only gap, date and away lines.
+pub spec fn Schedule.meets_lines(self, plan: Plan, lines: [Size]) -> Bool {
+  @days.size == plan.steps.size
+    and (every constraint in plan.constraints {
+      if lines.has(constraint.line) { @miss(constraint) == 0 }
+    })
+    and every away in plan.aways {
+      if lines.has(away.line) { @avoids(away, plan.jobs) }
+    }
+}
+
+// True if this is a gap, date or away line.
+pub spec fn Plan.has_rule_on(self, line: Size) -> Bool {
+  (any constraint in @constraints { constraint.line == line })
+    or any away in @aways { away.line == line }
 }
 
 // The days by which the schedule misses the constraints at these indexes, all added up.

@@ -3,9 +3,9 @@
 part clash, proofs/solver
 
 import ./network { Limit, Timing, is_by, is_settled, meets_all }
-import ./plan { Constraint, Plan, Schedule, max_steps }
-import ./sweep { Puzzle }
-import ./window { Day, Window, covers }
+import ./plan { Away, Constraint, Plan, Schedule, max_steps }
+import ./sweep { Puzzle, far }
+import ./window { Day, Window, are_runs, covers }
 
 // The indexes of a loop of the plan's constraints, and the number of days by which they clash.
 pub data Contradiction { trail: List<Size>, days_out: Int }
@@ -32,7 +32,7 @@ pub spec fn is_least_miss(plan: Plan, trail: [Size], days: Int) -> Bool {
 }
 
 pub fn solve(plan: Plan) -> Answer {
-  // A plan gets windows only if it can work, and a contradiction only if it can't.
+  // A plan gets windows only if it can work, and a contradiction only if its gaps and dates can't.
   claim if result is :windows(windows) {
     windows.size == plan.steps.size and any schedule: Schedule { schedule.works_for(plan) }
   }
@@ -41,11 +41,34 @@ pub fn solve(plan: Plan) -> Answer {
     every schedule: Schedule { not schedule.meets_constraints(plan) }
   }
 
+  // It gets a clash only if it can't work, and the away days are needed to make it so.
+  claim if result is :clash(lines) {
+    is_clash(plan, lines)
+      and (every schedule: Schedule { not schedule.works_for(plan) })
+      and any schedule: Schedule { schedule.meets_constraints(plan) }
+  }
+
+  // A step's windows are earliest first, and each is as long as it can be.
+  claim if result is :windows(windows) {
+    every runs in windows { are_runs(runs) }
+  }
+
   // Every day in a window belongs to some schedule that works.
   claim if result is :windows(windows) {
     every step, runs in windows {
       every day: Day {
         if covers(runs, day.number) { is_workable(plan, step, day.number) }
+      }
+    }
+  }
+
+  // Nobody is ever offered an away day for a job.
+  claim if result is :windows(windows) {
+    every job in plan.jobs {
+      every away in plan.aways {
+        every day in away.first..away.last + 1 {
+          if away.weekdays[day.floor_mod(7)] { not covers(windows[job], day) }
+        }
       }
     }
   }
@@ -85,21 +108,45 @@ pub fn solve(plan: Plan) -> Answer {
   }
 
   spec example = from_origin(Timing { days: settled.map(day => day else 0) })
+  proof timing_is_schedule(plan, limits, example)
+  prove is_example(example, plan)
   if plan.aways.is_empty() {
-    return :windows(unbroken_windows(plan, limits, proof_only(example)).map(window => [window]))
+    return :windows(unbroken_windows(plan, limits, proof_only(example)))
   }
 
-  match sweep.workable_runs(
-    Puzzle { limits, origin, jobs: plan.jobs, aways: plan.aways },
-    proof_only(example),
-  ) {
-    some(windows) => :windows(windows)
+  puzzle = Puzzle { limits, origin, jobs: plan.jobs, aways: plan.aways }
+  proof puzzle_is_plan(plan, puzzle)
+  match sweep.workable_runs(puzzle, proof_only(example)) {
+    some(windows) => {
+      prove every step, runs in windows { are_windows(plan, step, runs) } by {
+        runs_are_windows(plan, puzzle, step, runs)
+      }
+
+      prove every job in plan.jobs {
+        every away in plan.aways {
+          every day in away.first..away.last + 1 {
+            if away.weekdays[day.floor_mod(7)] { not covers(windows[job], day) }
+          }
+        }
+      } by {
+        offers_no_away_day(plan, job, windows[job], away, Day { number: day })
+      }
+
+      :windows(windows)
+    }
     none => :clash(clashing_lines(plan, proof_only(example)))
   }
 }
 
-// With no away days a window has no holes, so two passes find them all.
-fn unbroken_windows(plan: Plan, limits: [Limit], example: ProofOnly<Timing>) -> List<Window> {
+// With no away days a step has just one window, so two passes find them all.
+fn unbroken_windows(plan: Plan, limits: [Limit], example: ProofOnly<Timing>) -> List<List<Window>> {
+  proved require plan.aways.size == 0 and translates(plan, limits)
+  proved require is_anchored(example, limits, plan.steps.size)
+  claim result.size == plan.steps.size
+    and every step, runs in result { are_windows(plan, step, runs) }
+  claim never panics
+  claim terminates
+
   origin = plan.steps.size
   reversed = limits.map(limit => in_reverse(limit))
   latest = latest_days(limits, origin, proof_only(example))
@@ -126,7 +173,9 @@ fn unbroken_windows(plan: Plan, limits: [Limit], example: ProofOnly<Timing>) -> 
     works_backward(limits, reversed, with_origin(schedule))
   }
 
-  windows
+  prove without_origin(example).works_for(plan)
+  prove every step, window in windows { are_windows(plan, step, [window]) }
+  windows.map(window => [window])
 }
 
 fn to_limit(constraint: Constraint, origin: Size) -> Limit {

@@ -1,4 +1,4 @@
-import ./plan { Away, Days, Side, Weekdays, every_weekday, max_days }
+import ./plan { Days, Side, Weekdays, every_weekday, max_days }
 
 fn gap(since: Size, step: Size, side: Side, days: Days) -> Constraint {
   Constraint { line: 1, step, side, days, since }
@@ -9,7 +9,7 @@ fn date(step: Size, side: Side, days: Days) -> Constraint {
 }
 
 fn solve_for(step_count: Size, take constraints: List<Constraint>) -> Answer {
-  solve(Plan { steps: List.filled_by(step_count, step => "step {step}"), constraints })
+  solve(Plan { steps: List.filled_by(step_count, step => "step {step}"), constraints, lines: [""] })
 }
 
 fn window(earliest: Int?, latest: Int?) -> List<Window> { [Window { earliest, latest }] }

@@ -12,7 +12,7 @@ import ./plan { Away, is_away, max_days, max_steps }
 import ./window { Day, Window, are_runs, covers }
 
 // No chain of limits is longer than this.
-const far = (max_steps + 1) * max_days
+pub const far = (max_steps + 1) * max_days
 
 // `origin` is the last point, and has to be on day 0.
 pub data Puzzle { limits: List<Limit>, origin: Size, jobs: List<Size>, aways: List<Away> }

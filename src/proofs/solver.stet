@@ -1,4 +1,5 @@
-// Why the network's answers are the plan's, and why a window has no holes.
+// Why the network's answers are the plan's, and why a window has no holes if there are no away
+// days.
 part of solver
 
 // True if each limit says just what the plan's constraint at the same index does.
@@ -71,7 +72,7 @@ proof fn works_backward(limits: [Limit], reversed: [Limit], timing: Timing) {
 
 proof fn timing_is_schedule(plan: Plan, limits: [Limit], timing: Timing) {
   require translates(plan, limits), is_anchored(timing, limits, plan.steps.size)
-  claim without_origin(timing).works_for(plan)
+  claim without_origin(timing).meets_constraints(plan)
 }
 
 // The earlier of two timings that meet the limits meets them too.
@@ -93,6 +94,7 @@ proof fn can_take_day(
   day: Int,
 ) {
   require translates(plan, limits), mirrors(limits, reversed), 0 <= step < plan.steps.size
+  require plan.aways.size == 0
   require is_anchored(example, limits, plan.steps.size)
   require is_frontier(latest, limits, plan.steps.size)
   require is_frontier(latest_in_reverse, reversed, plan.steps.size)
@@ -140,4 +142,98 @@ proof fn loop_is_out_by_its_total(plan: Plan, limits: [Limit], trail: [Size]) {
   best = network.stretched(limits, trail, plan.steps.size + 1)
   network.stretched_loop_is_overrun_by_its_total(limits, trail, plan.steps.size + 1)
   miss_is_overrun(plan, limits, trail, best)
+}
+
+// True if the runs have just the days on which the step can be.
+spec fn are_windows(plan: Plan, step: Int, runs: [Window]) -> Bool {
+  are_runs(runs)
+    and (every day: Day {
+      if covers(runs, day.number) { is_workable(plan, step, day.number) }
+    })
+    and every schedule: Schedule {
+      if schedule.works_for(plan) { schedule.days.get(step) is some(day) and covers(runs, day) }
+    }
+}
+
+// True if the timing shows that the plan's gaps and dates can be met.
+spec fn is_example(timing: Timing, plan: Plan) -> Bool {
+  timing.days.size == plan.steps.size + 1
+    and timing.days[plan.steps.size] == 0
+    and without_origin(timing).meets_constraints(plan)
+    and every day in timing.days { -far <= day <= far }
+}
+
+spec fn poses(plan: Plan, puzzle: Puzzle) -> Bool {
+  translates(plan, puzzle.limits)
+    and puzzle.origin == plan.steps.size
+    and puzzle.jobs == plan.jobs
+    and puzzle.aways == plan.aways
+}
+
+proof fn example_carries_over(plan: Plan, puzzle: Puzzle, example: Timing) {
+  require poses(plan, puzzle), is_example(example, plan)
+  claim puzzle.has_example(example)
+}
+
+proof fn schedule_solves_puzzle(plan: Plan, puzzle: Puzzle, schedule: Schedule) {
+  require poses(plan, puzzle), schedule.works_for(plan)
+  claim puzzle.is_solved_by(with_origin(schedule))
+}
+
+proof fn solution_works(plan: Plan, puzzle: Puzzle, timing: Timing) {
+  require poses(plan, puzzle), puzzle.is_solved_by(timing)
+  claim without_origin(timing).works_for(plan)
+
+  prove puzzle.allows(puzzle.origin, timing.days[puzzle.origin])
+
+  timing_is_schedule(plan, puzzle.limits, timing)
+}
+
+proof fn puzzle_is_plan(plan: Plan, puzzle: Puzzle) {
+  require poses(plan, puzzle)
+  claim every schedule: Schedule {
+    if schedule.works_for(plan) { puzzle.is_solved_by(with_origin(schedule)) }
+  } by {
+    schedule_solves_puzzle(plan, puzzle, schedule)
+  }
+
+  claim every timing: Timing {
+    if puzzle.is_solved_by(timing) { without_origin(timing).works_for(plan) }
+  } by {
+    solution_works(plan, puzzle, timing)
+  }
+}
+
+proof fn runs_are_windows(plan: Plan, puzzle: Puzzle, step: Int, runs: [Window]) {
+  require poses(plan, puzzle), 0 <= step < plan.steps.size, puzzle.has_runs(step, runs)
+  claim are_windows(plan, step, runs)
+
+  puzzle_is_plan(plan, puzzle)
+}
+
+proof fn offers_no_away_day(plan: Plan, job: Size, runs: [Window], away: Away, day: Day) {
+  require are_windows(plan, job, runs), plan.jobs.has(job), plan.aways.has(away)
+  claim if away.has(day.number) { not covers(runs, day.number) }
+}
+
+proof fn all_lines_are_the_plan(plan: Plan, lines: [Size]) {
+  require lines.size == plan.lines.size, every at, line in lines { line == at + 1 }
+  claim every schedule: Schedule {
+    if schedule.meets_lines(plan, lines) { schedule.works_for(plan) }
+  }
+
+  prove every constraint in plan.constraints { lines[constraint.line - 1] == constraint.line }
+  prove every away in plan.aways { lines[away.line - 1] == away.line }
+}
+
+proof fn fewer_lines_fit(plan: Plan, lines: [Size], fewer: [Size]) {
+  require can_meet(plan, lines), every line in fewer { lines.has(line) }
+  claim can_meet(plan, fewer)
+}
+
+proof fn needed_line_has_rule(plan: Plan, lines: [Size], at: Int) {
+  require 0 <= at < lines.size, not can_meet(plan, lines), can_meet(plan, lines.without(at))
+  claim plan.has_rule_on(lines[at])
+
+  prove every line in lines { line == lines[at] or lines.without(at).has(line) }
 }
