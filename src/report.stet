@@ -1,5 +1,5 @@
 // Puts the solver's answers into words.
-part wording
+part wording, proofs/report
 
 import unicode
 import ./calendar { date_text, shows_day }
@@ -15,13 +15,27 @@ pub fn windows_table(plan: Plan, windows: [List<Window>]) -> Text {
 
   var rows: List<List<Text>> = [["Step", "Earliest", "Latest"]]
   for step, runs in windows {
-    for at, run in runs {
-      name: Text = if at == 0 { plan.steps[step] } else { "" }
-      rows.push([name, side_text(run.earliest), side_text(run.latest)])
-    }
+    invariant lists_windows(rows, plan, windows[..step])
+
+    added = step_rows(plan.steps[step], runs)
+    proof one_more_step(rows, added, plan, windows, step)
+    rows.append(added)
   }
 
   unicode.format_table(rows, [])
+}
+
+fn step_rows(name: Str, runs: [Window]) -> List<List<Text>> {
+  claim lists_step(result, name, runs)
+
+  var rows = List<List<Text>>()
+  for at, run in runs {
+    invariant lists_step(rows, name, runs[..at])
+
+    rows.push([if at == 0 { name } else { "" }, side_text(run.earliest), side_text(run.latest)])
+  }
+
+  rows
 }
 
 pub fn contradiction_text(plan: Plan, contradiction: Contradiction) -> Text {

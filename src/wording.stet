@@ -16,10 +16,9 @@ spec fn lists_windows(rows: [List<Text>], plan: Plan, windows: [List<Window>]) -
     and rows[0] is ["Step", "Earliest", "Latest"]
     and windows.size <= plan.steps.size
     and every step, runs in windows {
-      every at, run in runs {
-        rows.get(rows_above(windows, step) + at) is some(row)
-          and lists_window(row, if at == 0 { plan.steps[step].bytes } else { "" }, run)
-      }
+      first = rows_above(windows, step)
+      first + runs.size <= rows.size
+        and lists_step(rows[first..first + runs.size], plan.steps[step], runs)
     }
 }
 
@@ -29,11 +28,13 @@ spec fn rows_above(windows: [List<Window>], step: Int) -> Int {
   1 + windows[..max(min(step, windows.size), 0)].sum(runs => runs.size)
 }
 
-spec fn lists_window(row: [Text], label: [u8], window: Window) -> Bool {
-  row is [name, earliest, latest]
-    and name == label
-    and shows_side(earliest, window.earliest)
-    and shows_side(latest, window.latest)
+spec fn lists_step(rows: [List<Text>], name: [u8], runs: [Window]) -> Bool {
+  rows.size == runs.size and every at, run in runs {
+    rows[at] is [label, earliest, latest]
+      and (if at == 0 { label == name } else { label == "" })
+      and shows_side(earliest, run.earliest)
+      and shows_side(latest, run.latest)
+  }
 }
 
 spec fn shows_side(text: [u8], side: Int?) -> Bool {

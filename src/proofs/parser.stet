@@ -23,6 +23,20 @@ proof fn line_says_something(steps: [List<u8>], number: Size, line: [u8]) {
   }
 }
 
+proof fn line_is_kept(plan_lines: [List<u8>], at: Int, count: Int) {
+  require 0 <= at < count <= plan_lines.size
+  claim if listed_name(plan_lines[at]) is some(name) { steps_in(plan_lines[..count]).has(name) }
+  claim every constraint in meaning_at(plan_lines, at) else [] {
+    constraints_in(plan_lines, count).has(constraint)
+  }
+
+  claim every away in aways_at(plan_lines, at) { aways_in(plan_lines, count).has(away) }
+  decreases count
+
+  one_more_line(plan_lines, count - 1)
+  if at < count - 1 { line_is_kept(plan_lines, at, count - 1) }
+}
+
 proof fn no_line_is_skipped(plan_lines: [List<u8>], plan: Plan) {
   require every at in 0..plan_lines.size { is_understood(plan_lines, at) }
   require plan.steps.map(step => step.bytes) == steps_in(plan_lines)
@@ -33,5 +47,6 @@ proof fn no_line_is_skipped(plan_lines: [List<u8>], plan: Plan) {
   } by {
     prove is_understood(plan_lines, at)
     line_says_something(steps_in(plan_lines[..at]), at + 1, line)
+    line_is_kept(plan_lines, at, plan_lines.size)
   }
 }
