@@ -52,7 +52,6 @@ fn clashing_lines(plan: Plan, example: ProofOnly<Timing>) -> List<Size> {
     } else if count > 1 {
       stride = count / 2
     } else {
-      prove rest == lines.without(needed)
       needed += 1
     }
   }

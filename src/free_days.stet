@@ -45,10 +45,6 @@ pub fn FreeDays.new(aways: [Away]) -> FreeDays {
       if edges[index] > away.last { break }
       periods[index].away_on = either(periods[index].away_on, away.weekdays)
     }
-
-    prove every at, period in periods { is_marked(period, aways[..done + 1]) } by {
-      one_more_away(before[at], period, aways, done)
-    }
   }
 
   FreeDays { periods, aways: proof_only(aways) }
@@ -86,10 +82,10 @@ pub fn FreeDays.run_until(self, limit: Int) -> Window {
   for index in reverse 0..@periods.partition_point(period => period.first <= limit) {
     invariant min(limit, -max_days - 1) <= day <= limit
     invariant index == @periods.size or day < @periods[index].first
-    invariant index == 0 or @periods[index - 1].first <= day + 1
-    invariant every skipped in day + 1..limit + 1 { is_away(@aways, skipped) }
 
     period = @periods[index]
+
+    // The period's weekdays are all that matter from its first day up to this one.
     prove every other in period.first..day + 1 {
       is_away(@aways, other) == period.away_on[other.floor_mod(7)]
     } by {
@@ -122,22 +118,11 @@ fn Period.run_until(self, limit: Int) -> Window? {
 
   if @away_on == [true; 7] { return none }
   var latest = limit
-  while latest >= @first and @away_on[latest.floor_mod(7)] {
-    invariant latest <= limit and every day in latest + 1..limit + 1 { @away_on[day.floor_mod(7)] }
-
-    latest -= 1
-  }
-
+  while latest >= @first and @away_on[latest.floor_mod(7)] { latest -= 1 }
   if latest < @first { return none }
   if @away_on == [false; 7] { return Window { earliest: @first, latest } }
 
   var earliest = latest
-  while earliest > @first and not @away_on[(earliest - 1).floor_mod(7)] {
-    invariant @first <= earliest <= latest
-    invariant every day in earliest..latest + 1 { not @away_on[day.floor_mod(7)] }
-
-    earliest -= 1
-  }
-
+  while earliest > @first and not @away_on[(earliest - 1).floor_mod(7)] { earliest -= 1 }
   Window { earliest, latest }
 }

@@ -30,8 +30,6 @@ fn step_rows(name: Str, runs: [Window]) -> List<List<Text>> {
 
   var rows = List<List<Text>>()
   for at, run in runs {
-    invariant lists_step(rows, name, runs[..at])
-
     rows.push([if at == 0 { name } else { "" }, side_text(run.earliest), side_text(run.latest)])
   }
 

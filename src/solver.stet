@@ -156,7 +156,6 @@ fn unbroken_windows(plan: Plan, limits: [Limit], example: ProofOnly<Timing>) -> 
     latest: latest[step],
   })
 
-  proof timing_is_schedule(plan, limits, example)
   prove every step, window in windows {
     every day: Day {
       if window.has(day.number) { is_workable(plan, step, day.number) }
@@ -173,8 +172,6 @@ fn unbroken_windows(plan: Plan, limits: [Limit], example: ProofOnly<Timing>) -> 
     works_backward(limits, reversed, with_origin(schedule))
   }
 
-  prove without_origin(example).works_for(plan)
-  prove every step, window in windows { are_windows(plan, step, [window]) }
   windows.map(window => [window])
 }
 

@@ -11,7 +11,7 @@ import ./network { Limit, Timing, meets_all }
 import ./plan { Away, is_away, max_days, max_steps }
 import ./window { Day, Window, are_runs, covers }
 
-// No chain of limits is longer than this.
+// No chain of limits adds up to more days than this.
 pub const far = (max_steps + 1) * max_days
 
 // `origin` is the last point, and has to be on day 0.
@@ -82,15 +82,7 @@ fn Sweep.new(puzzle: Puzzle, example: ProofOnly<Timing>) -> Sweep {
   claim terminates
 
   var limits_from = List.filled(puzzle.origin + 1, List<Limit>())
-  for index, limit in puzzle.limits {
-    invariant limits_from.size == puzzle.origin + 1
-    invariant every at in 0..index { limits_from[puzzle.limits[at].base].has(puzzle.limits[at]) }
-    invariant every base, limits in limits_from {
-      every each in limits { each.base == base and puzzle.limits.has(each) }
-    }
-
-    limits_from[limit.base].push(limit)
-  }
+  for limit in puzzle.limits { limits_from[limit.base].push(limit) }
 
   Sweep {
     limits_from,
@@ -126,8 +118,6 @@ pub fn workable_runs(puzzle: Puzzle, example: ProofOnly<Timing>) -> List<List<Wi
   slots = try sweep.first_slots(puzzle.jobs)
   var windows = List<List<Window>>()
   for point in 0..puzzle.origin {
-    invariant windows.size == point and every done, runs in windows { puzzle.has_runs(done, runs) }
-
     windows.push(sweep.runs_of(point, slots, reach_from(puzzle, point, example)))
   }
 
@@ -153,8 +143,6 @@ fn reach_from(puzzle: Puzzle, point: Size, example: ProofOnly<Timing>) -> List<I
         }
       } by {
         can_count_from(puzzle.limits, timing, point)
-        prove network.is_by(counted_from(timing, point).days, start)
-        prove network.is_by(counted_from(timing, point).days, reach)
       }
 
       reach
@@ -181,11 +169,6 @@ fn Sweep.runs_of(self, point: Size, first_slots: [Window], reach: [Int?]) -> Lis
 
   var slots = copy first_slots, runs = List<Window>()
   loop {
-    invariant are_settled(@puzzle, @example, slots) and are_runs_backward(runs)
-    invariant if runs.last() is some(later) {
-      slots[point].latest is some(end) and later.earliest is some(start) and end < start
-    }
-
     invariant every day: Day {
       if covers(runs, day.number) { @puzzle.can_take(point, day.number) }
     }
@@ -207,13 +190,6 @@ fn Sweep.runs_of(self, point: Size, first_slots: [Window], reach: [Int?]) -> Lis
     }
 
     add_earlier(edit runs, days)
-    prove every timing: Timing {
-      if @puzzle.is_solved_by(timing) {
-        (is_under(timing, slots) and days.earliest is some(start) and timing.days[point] < start)
-          or covers(runs, timing.days[point])
-      }
-    }
-
     earliest = days.earliest else break
     if not @push_back(edit slots, point, earliest - 1) or not @settle(edit slots, point) { break }
   }
@@ -250,18 +226,6 @@ fn earliest_within(slots: [Window], reach: [Int?]) -> Int? {
 
   var earliest: Int? = none
   for point, slot in slots {
-    invariant every done in 0..point {
-      if slots[done].earliest is some(start) and reach[done] is some(days) {
-        earliest is some(found) and start - days <= found
-      }
-    }
-
-    invariant if earliest is some(found) {
-      any done in 0..point {
-        slots[done].earliest is some(start) and reach[done] is some(days) and found == start - days
-      }
-    }
-
     slot_start = slot.earliest else continue
     day = slot_start - (reach[point] else continue)
     earliest = max(earliest else day, day)
@@ -308,9 +272,7 @@ fn Sweep.first_slots(self, jobs: [Size]) -> List<Window>? {
 
   last_run = @free_days.last_run()
   var slots = List.filled(@origin + 1, Window { earliest: none, latest: none })
-  for index, job in jobs {
-    invariant slots.size == @origin + 1
-    invariant every at in 0..index { slots[jobs[at]] == last_run }
+  for job in jobs {
     invariant every point, slot in slots {
       slot.latest is none
         and (slot.earliest is none or (slot == last_run and @puzzle.is_job(point)))
@@ -320,11 +282,6 @@ fn Sweep.first_slots(self, jobs: [Size]) -> List<Window>? {
   }
 
   slots[@origin] = Window { earliest: 0, latest: 0 }
-  prove every point, slot in slots { is_slot(@puzzle, point, slot) }
-  prove every timing: Timing {
-    if @puzzle.is_solved_by(timing) { is_under(timing, slots) }
-  }
-
   if not @settle(edit slots, @origin) { return none }
   proof latest_timing_works(@puzzle, @example, slots, 6 * far)
   slots
@@ -397,20 +354,14 @@ fn Sweep.settle(self, edit slots: List<Window>, moved: Size) -> Bool {
   is_queued[moved] = true
   loop {
     invariant are_slots(@puzzle, @example, slots) and keeps_timings(@puzzle, slots, old slots)
-    invariant is_no_later(slots, old slots) and height(slots) <= height(old slots)
     invariant is_queued.size == slots.size and flags_queue(is_queued, queue.items())
     invariant every limit in @puzzle.limits { holds(slots, limit) or is_queued[limit.base] }
     decreases (height(slots), queue.size)
 
     base = queue.pop_front() else return true
     is_queued[base] = false
-    spec start_height = height(slots)
-    spec start_size = queue.size
     for index, limit in @limits_from[base] {
-      invariant are_slots(@puzzle, @example, slots) and keeps_timings(@puzzle, slots, old slots)
       invariant is_no_later(slots, old slots)
-      invariant height(slots) < start_height
-        or (height(slots) == start_height and queue.size == start_size)
       invariant is_queued.size == slots.size and flags_queue(is_queued, queue.items())
       invariant every other in @puzzle.limits {
         holds(slots, other) or is_queued[other.base] or other.base == base

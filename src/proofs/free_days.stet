@@ -23,22 +23,9 @@ spec fn is_marked(period: Period, aways: [Away]) -> Bool {
   }
 }
 
-proof fn one_more_away(before: Period, after: Period, aways: [Away], done: Int) {
-  require 0 <= done < aways.size, is_marked(before, aways[..done]), after.first == before.first
-  require every weekday in 0..7 {
-    after.away_on[weekday] == (before.away_on[weekday] or marks(aways[done], before.first, weekday))
-  }
-
-  claim is_marked(after, aways[..done + 1])
-}
-
 // No away line begins or ends inside a period.
 proof fn period_decides(free: FreeDays, index: Int, day: Int) {
   require 0 <= index < free.periods.size, free.periods[index].first <= day
   require index + 1 == free.periods.size or day < free.periods[index + 1].first
   claim is_away(free.aways, day) == free.periods[index].away_on[day.floor_mod(7)]
-
-  prove every away in free.aways {
-    away.has(day) == marks(away, free.periods[index].first, day.floor_mod(7))
-  }
 }

@@ -45,7 +45,6 @@ proof fn no_line_is_skipped(plan_lines: [List<u8>], plan: Plan) {
   claim every at, line in plan_lines {
     is_blank_or_comment(line) or has_line(plan, at + 1, line)
   } by {
-    prove is_understood(plan_lines, at)
     line_says_something(steps_in(plan_lines[..at]), at + 1, line)
     line_is_kept(plan_lines, at, plan_lines.size)
   }

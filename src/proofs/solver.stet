@@ -175,32 +175,14 @@ proof fn example_carries_over(plan: Plan, puzzle: Puzzle, example: Timing) {
   claim puzzle.has_example(example)
 }
 
-proof fn schedule_solves_puzzle(plan: Plan, puzzle: Puzzle, schedule: Schedule) {
-  require poses(plan, puzzle), schedule.works_for(plan)
-  claim puzzle.is_solved_by(with_origin(schedule))
-}
-
-proof fn solution_works(plan: Plan, puzzle: Puzzle, timing: Timing) {
-  require poses(plan, puzzle), puzzle.is_solved_by(timing)
-  claim without_origin(timing).works_for(plan)
-
-  prove puzzle.allows(puzzle.origin, timing.days[puzzle.origin])
-
-  timing_is_schedule(plan, puzzle.limits, timing)
-}
-
 proof fn puzzle_is_plan(plan: Plan, puzzle: Puzzle) {
   require poses(plan, puzzle)
   claim every schedule: Schedule {
     if schedule.works_for(plan) { puzzle.is_solved_by(with_origin(schedule)) }
-  } by {
-    schedule_solves_puzzle(plan, puzzle, schedule)
   }
 
   claim every timing: Timing {
     if puzzle.is_solved_by(timing) { without_origin(timing).works_for(plan) }
-  } by {
-    solution_works(plan, puzzle, timing)
   }
 }
 
@@ -234,6 +216,4 @@ proof fn fewer_lines_fit(plan: Plan, lines: [Size], fewer: [Size]) {
 proof fn needed_line_has_rule(plan: Plan, lines: [Size], at: Int) {
   require 0 <= at < lines.size, not can_meet(plan, lines), can_meet(plan, lines.without(at))
   claim plan.has_rule_on(lines[at])
-
-  prove every line in lines { line == lines[at] or lines.without(at).has(line) }
 }

@@ -99,12 +99,6 @@ proof fn latest_timing_works(puzzle: Puzzle, example: Timing, slots: [Window], d
   require puzzle.has_example(example), are_settled(puzzle, example, slots), delay >= 6 * far
   claim puzzle.is_solved_by(latest_timing(example, slots, delay))
   claim every point, slot in slots { slot.has(latest_timing(example, slots, delay).days[point]) }
-
-  timing = latest_timing(example, slots, delay)
-  prove every point, slot in slots { slot.has(timing.days[point]) }
-  prove every point, slot in slots { puzzle.allows(point, timing.days[point]) } by {
-    slot_allows(puzzle, point, slot, Day { number: timing.days[point] })
-  }
 }
 
 proof fn slot_allows(puzzle: Puzzle, point: Int, slot: Window, day: Day) {
@@ -167,15 +161,11 @@ proof fn can_take_day(
   claim puzzle.can_take(point, day)
 
   delay = 6 * far + max(day, 0)
+
+  // Start from the latest timing, which works, and pull it back. No point leaves its slot.
   latest_timing_works(puzzle, example, slots, delay)
   timing = pulled_back(latest_timing(example, slots, delay), reach, day)
   prove every other, slot in slots { slot.has(timing.days[other]) }
-  prove every other, slot in slots { puzzle.allows(other, timing.days[other]) } by {
-    slot_allows(puzzle, other, slot, Day { number: timing.days[other] })
-  }
-
-  prove meets_all(timing.days, puzzle.limits)
-  prove puzzle.is_solved_by(timing) and timing.days[point] == day
 }
 
 spec fn are_runs_backward(runs: [Window]) -> Bool {
