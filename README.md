@@ -1,6 +1,6 @@
 # queen-windows
 
-Works out the earliest and latest date for each step of raising queen bees. If the plan can't work, it shows a loop of your own constraints that contradict one another, and by how many days. You supply all the numbers.
+Works out the earliest and latest date for each step of raising queen bees, around the days that you're away. If the plan can't work, it shows a loop of your own constraints that contradict one another, and by how many days, or else the lines that clash with your away days. You supply all the numbers.
 
 Build it with `stet release -o out/queen-windows`, and give it a plan, as a file or on standard input:
 
@@ -32,6 +32,7 @@ It shows one loop at a time. It exits with 0 if the plan works, 1 if it can't, 2
 | Line | Meaning |
 |-|-|
 | `step graft` | A step. List it before you use it. Its name may have spaces, but no `:` or `->`. |
+| `job graft` | A step that needs you there, so it's kept off your away days. In every other way it's a `step` line. |
 | `gap graft -> transfer: 9 to 10 days` | Transfer is 9 or 10 days after graft. |
 | `gap graft -> transfer: 9 days` | Exactly 9 days after. |
 | `gap graft -> transfer: at least 9 days` | 9 or more days after. |
@@ -39,39 +40,74 @@ It shows one loop at a time. It exits with 0 if the plan works, 1 if it can't, 2
 | `date graft: 2027-05-01` | A fixed date. |
 | `date graft: 2027-05-01 to 2027-05-03` | Any of these three days. |
 | `date graft: on or after 2027-05-01` | No earlier than this. There's also `on or before`. |
-| `# First batch` | A comment, which takes a whole line. On a `step` line, a `#` is part of the name. |
+| `away 2027-05-08` | One day away. |
+| `away 2027-05-08 to 2027-05-16` | Away on all of these days, including both ends. |
+| `away 2027-04-01 to 2027-08-31 on Mon Tue Fri` | Away on just these weekdays within the range. List one or more of Mon, Tue, Wed, Thu, Fri, Sat and Sun, in any order or case. `on` follows only a range. |
+| `# First batch` | A comment, which takes a whole line. On a `step` or `job` line, a `#` is part of the name. |
 
-A negative number of days means before. With no date at all, every step is open-ended.
+A negative number of days means before. With no date or away line at all, every step is open-ended.
+
+## Planning around away days
+
+Away lines may stand anywhere, may overlap, and all apply. No job may fall on an away day, even one with a fixed date, but a plain step may. A plan with away lines and no job is refused, since they would do nothing.
+
+Away days can leave holes in a window, even a plain step's. A step then gets a row for each unbroken run of workable days:
+
+    $ out/queen-windows examples/away.plan
+    Step            Earliest        Latest
+    drone comb in   Thu 2027-04-01  Thu 2027-04-01
+    set up builder  Sat 2027-04-24  Sat 2027-04-24
+                    Sat 2027-05-01  Sat 2027-05-01
+    graft           Sun 2027-04-25  Sun 2027-04-25
+                    Sun 2027-05-02  Sun 2027-05-02
+    ...
+
+If the gaps and dates contradict one another by themselves, you get the loop. If it takes the away days too, you get a set of lines that can't all be met, and exit code 1:
+
+    This plan can't work with your away days. These lines clash:
+
+    line 4   gap graft -> move cells: 9 to 10 days
+    line 7   date graft: 2027-05-01 to 2027-05-16
+    line 10  away 2027-04-01 to 2027-08-31 on Mon Tue Wed Thu Fri
+
+    Without any one of them, the others fit.
+
+It shows one such set at a time, so mending it may uncover another.
 
 ## What's proved, and what's tested
 
 These are proved for every plan, from its text to the answer that's printed.
 
 **Reading** (`parse` in src/parser.stet, against src/grammar.stet)
-- A plan is read only if every line is understood, and then it has just the steps and constraints that its lines give. Otherwise it's refused at the first line that isn't understood.
+- A plan is read only if every line is understood, and then it has just the steps, jobs, constraints and away days that its lines give. Otherwise it's refused at the first line that isn't understood. The only other plan that's refused here has away lines and no job, and that's at its first away line.
 - No line is skipped unless it's blank or a comment, and a comment ends at the first line break of any kind.
 - A name is matched without its invisible characters, by Unicode's list of them.
-- A date is read only if it's a real one, and as just that day.
+- A date is read only if it's a real one, and as just that day. A weekday is read as the one that's printed beside its dates.
 
 **Solving** (`solve` in src/solver.stet)
-- Every day in a window belongs to some schedule that meets all the constraints, and no such schedule puts a step outside its window. So a side is open-ended just when nothing limits it.
-- It gives windows only if the plan can work, and a contradiction only if it can't. It always gives one or the other: it never crashes, overflows or runs forever.
+- Every day in a step's windows belongs to some schedule that meets all the gaps and dates and puts no job on an away day, and no such schedule puts a step outside its windows. So a side is open-ended just when nothing limits it, and no job is ever offered an away day.
+- A step's windows are earliest first, and each is as long as it can be.
+- It gives windows only if the plan can work, a contradiction only if the gaps and dates can't be met by themselves, and clashing lines only if they can but the plan can't work. It always gives one of the three: it never crashes, overflows or runs forever.
+- The lines that clash are gap, date and away lines, in the plan's order. No schedule meets them all, and without any one of them, some schedule meets the others.
 - A contradiction is one loop of the plan's constraints, which visits no step twice. Its number of days is the least by which any schedule misses those constraints in all.
 
 **Writing** (src/report.stet, against src/wording.stet)
-- The table has a row for each step, in order, with its name and the window that was worked out.
+- The table has a row for each window that was worked out, step by step and in order, with the step's name on just the first of its rows.
+- The lines that are shown as clashing are the ones that were found, each with its own number and words.
 - The loop that's shown is the loop that was found: each constraint once, in the loop's order, with its own line number, steps and days, and the days that the loop is out by.
 - A day is written as its own date and weekday, in any year (src/calendar.stet).
 
 **The command** (src/main.stet)
 - It reads the whole of one input, and passes all of it to the parser.
-- It prints the answer for that text and nothing else, and exits with 0 for windows and 1 for a contradiction, or with 3 if the output fails, unless a closed pipe ends it first. A plan that can't be read gets no answer, and exit code 2.
+- It prints the answer for that text and nothing else, and exits with 0 for windows and 1 for a contradiction or a clash, or with 3 if the output fails, unless a closed pipe ends it first. A plan that can't be read gets no answer, and exit code 2.
 - No input makes it crash, unless memory runs out.
 
 The proofs stop at Stet's libraries. They take its word for where a line's spaces are (`unicode.words`) and for which names differ only in case or in how an accent was typed (`unicode.name_key`), and suppose that those calls return. They follow a table's cells as far as `unicode.format_table`, which lines them up and replaces control characters. What those three do is only tested here.
 
 Also only tested are which file is opened, the help, the text of an error message and the line number in it, and which constraint a loop is shown from.
 
-The tests include a search of every schedule for small plans, a separate reader that's compared with the parser on some 10,000 damaged plans, and a separate solver that checks the built program's output on 600 random ones.
+The tests include a search of every schedule for small plans, a separate reader that's compared with the parser on some 17,000 damaged plans, and two separate solvers that each check the built program's output on 600 random ones, with away days and without.
 
-At worst, the time grows with steps × constraints. A chain of 5,000 steps takes about 0.2 seconds, and one of 50,000 from 10 to 30, even if it's listed in order. A contradiction in a plan of that size can take as long, however short its loop is.
+With no away lines, the time grows at worst with steps × constraints. A chain of 5,000 steps takes about 0.2 seconds, and one of 50,000 from 10 to 30, even if it's listed in order. A contradiction in a plan of that size can take as long, however short its loop is.
+
+With a year of away days, a hundred steps with a gap or two each take from under 0.1 to 0.4 seconds. The time grows with the gaps and with the rows that are printed. A gap between every two of those steps, which is 4,950 lines, can take up to 4 seconds, and gaps that span so many years that there are two million rows take 5. A chain of 2,000 steps with any away line takes about 20 seconds.
