@@ -1,7 +1,7 @@
 # Notes
 
 ## Open questions about the spec
-None.
+- **May `--jobs` name a plain step when the plan can't work without it?** The ticket leaves plain steps out of "whichever answer I get". But a loop with a constraint left out isn't a loop, and the rest of a clash can be met, which would break rules 5 and 6. So those rules win, on just the plans where every loop, or every set of clashing lines, needs a plain step. There the answer is the same as without `--jobs`.
 
 ## Rules that must always hold
 A schedule works if it meets all my gaps and dates, and puts no job on an away day.
@@ -13,6 +13,8 @@ A schedule works if it meets all my gaps and dates, and puts no job on an away d
 5. A contradiction is one loop of my own constraints, and it's out by just the number of days shown.
 6. The lines shown as clashing can't all be met, and without any one of them the others can.
 7. No line of my plan is skipped or guessed at. A line that can't be understood, or a misspelled step, stops the run.
+8. With `--jobs`, every job has just the rows that it has without it.
+9. Without `--jobs`, no step is left out of the answer, and the option has no effect on it.
 
 ## Other rules
 - Case, extra spaces, invisible characters (such as a zero-width space or a direction mark) and the way an accent was typed don't matter in a name, and case doesn't in the other words. A name needs a character that isn't invisible. A step is printed as its `step` or `job` line spells it, in the order of those lines.
@@ -22,6 +24,8 @@ A schedule works if it meets all my gaps and dates, and puts no job on an away d
 - An away line may repeat a weekday, or name one that its range doesn't have.
 - A plan with away lines and no job is refused at its first away line, even if it has no steps either. Any line that can't be read is reported in its place, wherever that stands.
 - The loop that's shown is any one of them, and not always the worst. The number of days belongs to that loop, so mending it may uncover another. The same goes for clashing lines, which aren't always the fewest.
+- With `--jobs`, a loop or a clash that names no plain step is the same one as without it. One that does is swapped for one that doesn't, if there is one, so a loop's number of days may differ. A loop is never swapped for a clash (rule 4).
+- With `--jobs`, "the plan has no jobs" is the last reason to refuse a plan, after no steps and after away lines with no job. It's given even if the plan also can't work.
 - A loop is printed from its "on or after" date, or if it has none, from the first of its "at least" gaps in the file. Only the side of a range that's part of the loop is shown.
 - Clashing lines are whole lines, in the plan's order. Each is quoted as written, with single spaces between its words, and is as safe to print as a name.
 - Dates in a plan have years from 0000 to 9999, and a gap is at most 3,652,424 days either way, which is the length of that calendar. A window that runs outside it is still exact, as in `+10000-01-01` or `-0001-12-31`.
