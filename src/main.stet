@@ -1,4 +1,4 @@
-// queen-windows [FILE]
+// queen-windows [--jobs] [FILE]
 //
 // Reads a queen rearing plan, and prints each step's windows or the reason why it can't work.
 import cli
@@ -24,17 +24,21 @@ import ./solver
 // A job is a step that needs you there, so it's kept off every away day. A plain step may fall on
 // any day. An away range includes both ends, and "on" keeps just the weekdays that you list.
 //
+// With --jobs, plain steps are left out of the answer, but still count in working out the dates. A
+// loop or a clash is always whole, so it may have to name one. A plan with no job is refused.
+//
 // Dates are written like 2027-05-01. Exits with 0 if the plan works, 1 if it can't, 2 if it can't
 // be read, and 3 if the answer can't be written.
 data Options {
   file: cli.FileOrDash?,  // the plan, which is read from standard input if it's left out or is -
+  jobs: Bool,             // show just your jobs
 }
 
 Options is cli.Cli { file as "FILE" }
 
 data Unreadable { message: Text }
 
-fn read_plan(file: cli.FileOrDash?) -> Plan {
+fn read_plan(file: cli.FileOrDash?, only_jobs: Bool) -> Plan {
   // The plan is the parser's reading of the whole input.
   claim if succeeds {
     any io.Reader.read_all returned input {
@@ -52,9 +56,12 @@ fn read_plan(file: cli.FileOrDash?) -> Plan {
 
   claim after io.reader_or_stdin returned _ { io.Reader.read_all called }
 
-  // Any text is given to the parser, and a plan that it reads is refused only if it has no steps.
+  // Any text is given to the parser, and a plan that it reads is refused only if it has no steps,
+  // or if just its jobs are asked for and it has none.
   claim after io.Reader.read_all returned input { not is_utf8(input) or parser.parse called }
-  claim every parser.parse returned plan { succeeds == (plan.steps.size > 0) }
+  claim every parser.parse returned plan {
+    succeeds == (plan.steps.size > 0 and (plan.jobs.size > 0 or not only_jobs))
+  }
 
   path = if file is some(named) { named.path() } else { none }
   input = io.reader_or_stdin(path).read_all() catch e { fail Unreadable { message: "{e}" } }
@@ -64,6 +71,7 @@ fn read_plan(file: cli.FileOrDash?) -> Plan {
   }
 
   if plan.steps.is_empty() { fail Unreadable { message: "the plan has no steps" } }
+  if only_jobs and plan.jobs.is_empty() { fail Unreadable { message: "the plan has no jobs" } }
   plan
 }
 
@@ -83,7 +91,7 @@ spec fn tells(text: [u8], exit_code: u8, plan: Plan, answer: solver.Answer) -> B
 }
 
 // Returns the exit code.
-fn print_answer(plan: Plan) -> u8 {
+fn print_answer(plan: Plan, only_jobs: Bool) -> u8 {
   // It prints the solver's answer and nothing else, unless the output fails.
   claim any solver.solve(solved) returned answer {
     solved == plan
@@ -94,6 +102,7 @@ fn print_answer(plan: Plan) -> u8 {
 
   answer = solver.solve(plan)
   output = match answer {
+    :windows(windows) if only_jobs => report.windows_table(plan, solver.job_windows(plan, windows))
     :windows(windows) => report.windows_table(plan, windows)
     :contradiction(contradiction) => report.contradiction_text(plan, contradiction)
     :clash(lines) => report.clash_text(plan, lines)
@@ -130,6 +139,6 @@ fn main() -> u8 {
   claim never panics
 
   options = cli.read<Options>("queen-windows") catch e { return cli.report(e) }
-  plan = read_plan(options.file) catch e { return report_error(2, e.message) }
-  print_answer(plan)
+  plan = read_plan(options.file, options.jobs) catch e { return report_error(2, e.message) }
+  print_answer(plan, options.jobs)
 }

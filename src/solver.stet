@@ -1,6 +1,6 @@
 // Works out each step's windows, or finds a loop of constraints that contradict one another, or the
 // lines that clash with the away days.
-part clash, proofs/solver
+part clash, jobs, proofs/solver
 
 import ./network { Limit, Timing, is_by, is_settled, meets_all }
 import ./plan { Away, Constraint, Plan, Schedule, max_steps }
