@@ -100,7 +100,7 @@ fn print_answer(plan: Plan, only_jobs: Bool) -> u8 {
 
   claim (result == 3) == (io.with_stdout failed _)
 
-  answer = solver.solve(plan)
+  answer = solver.solve(plan, prefer_jobs: only_jobs)
   output = match answer {
     :windows(windows) if only_jobs => report.windows_table(plan, solver.job_windows(plan, windows))
     :windows(windows) => report.windows_table(plan, windows)

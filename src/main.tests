@@ -461,6 +461,59 @@ test "with --jobs, a clash of jobs keeps its wording and line numbers" with scen
   })
 }
 
+test "with --jobs, a loop that needs a plain step is still shown whole" with scenarios {
+  // The jobs alone clash with the away day, but a loop comes first.
+  away = each("", "away 2027-05-01\n")
+  with_tool(() => {
+    input = """
+      job graft
+      step emerge
+      job check eggs
+      gap graft -> emerge: 12 days
+      gap emerge -> check eggs: at least 10 days
+      date graft: 2027-05-01
+      date check eggs: on or before 2027-05-20
+      {away}
+      """
+    stdout = """
+      This plan can't work. This loop of constraints is out by 3 days:
+
+      line 6  graft is on or after Sat 2027-05-01
+      line 4  emerge is at least 12 days after graft
+      line 5  check eggs is at least 10 days after emerge
+      line 7  check eggs is on or before Thu 2027-05-20
+
+      To mend this loop, loosen it by 3 days in all.
+
+      """
+    expect run_command("--jobs", input: input) == CommandResult { exit_code: 1, stdout }
+  })
+}
+
+test "--jobs shows a loop of jobs in place of one that names a plain step" with scenarios {
+  with_tool(() => {
+    input = """
+      job graft
+      job move cells
+      step emerge
+      gap graft -> move cells: 10 to 9 days
+      gap graft -> emerge: 12 to 2 days
+
+      """
+    stdout = """
+      This plan can't work. This loop of constraints is out by 1 day:
+
+      line 4  move cells is at least 10 days after graft
+      line 4  move cells is at most 9 days after graft
+
+      To mend this loop, loosen it by 1 day in all.
+
+      """
+    expect run_command("", input: input).stdout.contains("emerge")
+    expect run_command("--jobs", input: input) == CommandResult { exit_code: 1, stdout }
+  })
+}
+
 test "--jobs refuses a plan with no job, whether or not it can work" with scenarios {
   input = each(
     "step graft\nstep emerge\ngap graft -> emerge: 12 days\ndate graft: 2027-05-01\n",

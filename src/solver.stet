@@ -31,7 +31,8 @@ pub spec fn is_least_miss(plan: Plan, trail: [Size], days: Int) -> Bool {
     }
 }
 
-pub fn solve(plan: Plan) -> Answer {
+// With `prefer_jobs`, a loop names a plain step only if every loop does.
+pub fn solve(plan: Plan, prefer_jobs: Bool = false) -> Answer {
   // A plan gets windows only if it can work, and a contradiction only if its gaps and dates can't.
   claim if result is :windows(windows) {
     windows.size == plan.steps.size and any schedule: Schedule { schedule.works_for(plan) }
@@ -99,7 +100,8 @@ pub fn solve(plan: Plan) -> Answer {
   everywhere: List<Int?> = List.filled(origin + 1, some(0))
   settled = match network.tighten(limits, everywhere) {
     :settled(days) => days
-    :stuck(trail) => {
+    :stuck(found) => {
+      trail = if prefer_jobs { prefer_job_loop(plan, limits, found) } else { found }
       days_out = -trail.sum(index => limits[index].most)
       proof is_plans_loop(plan, limits, trail)
       proof loop_is_out_by_its_total(plan, limits, trail)
