@@ -20,17 +20,16 @@ pub spec fn can_meet(plan: Plan, lines: [Size]) -> Bool {
   any schedule: Schedule { schedule.meets_lines(plan, lines) }
 }
 
+fn all_lines(plan: Plan) -> List<Size> { List.filled_by(plan.lines.size, index => index + 1) }
+
 // Leaves out one line after another, for as long as the rest still clash. While that goes well it
 // leaves out twice as many each time, since most lines have nothing to do with the clash.
-fn clashing_lines(plan: Plan, example: ProofOnly<Timing>) -> List<Size> {
+fn clashing_lines(plan: Plan, take lines: List<Size>, example: ProofOnly<Timing>) -> List<Size> {
   proved require is_example(example, plan)
-  proved require every schedule: Schedule { not schedule.works_for(plan) }
+  proved require are_in_order(lines) and not can_meet(plan, lines)
   claim is_clash(plan, result)
   claim never panics
   claim terminates
-
-  var lines: List<Size> = List.filled_by(plan.lines.size, index => index + 1)
-  proof all_lines_are_the_plan(plan, lines)
 
   // The first `needed` lines can't be spared.
   var needed = 0, stride = 1

@@ -1,5 +1,5 @@
-// Leaves the plain steps out of an answer. A loop would mean nothing with a part left out, so one
-// that names a plain step can only be swapped for another.
+// Leaves the plain steps out of an answer. A loop or a clash would mean nothing with a part left
+// out, so one that names a plain step can only be swapped for another.
 part of solver
 
 // A plain step is left with no windows, and so gets no row.
@@ -20,6 +20,17 @@ fn prefer_job_loop(plan: Plan, limits: [Limit], found: [Size]) -> List<Size> {
     :settled(_) => copy found
     :stuck(trail) => trail.map(at => kept[at])
   }
+}
+
+// Returns a clash that names no plain step if there is one, or else the clash that was found.
+fn prefer_job_clash(plan: Plan, found: [Size], example: ProofOnly<Timing>) -> List<Size> {
+  jobs = Set.of(plan.jobs)
+  plain = plan.constraints.filter(constraint => not names_only(constraint, jobs))
+  plain_lines = Set.of(plain.map(constraint => constraint.line))
+  if not found.any(line => plain_lines.has(line)) { return copy found }
+
+  kept = all_lines(plan).filter(line => not plain_lines.has(line))
+  if lines_fit(plan, kept, example) { copy found } else { clashing_lines(plan, kept, example) }
 }
 
 fn names_only(constraint: Constraint, steps: Set<Size>) -> Bool {

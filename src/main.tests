@@ -514,6 +514,43 @@ test "--jobs shows a loop of jobs in place of one that names a plain step" with 
   })
 }
 
+test "with --jobs, a clash names a plain step only if it has to, and is then whole" with scenarios {
+  with_tool(() => {
+    input = """
+      job graft
+      step emerge
+      date emerge: 2027-05-13
+      gap graft -> emerge: 12 days
+      away 2027-05-01
+
+      """
+    whole = """
+      This plan can't work with your away days. These lines clash:
+
+      line 3  date emerge: 2027-05-13
+      line 4  gap graft -> emerge: 12 days
+      line 5  away 2027-05-01
+
+      Without any one of them, the others fit.
+
+      """
+    expect run_command("--jobs", input: input) == CommandResult { exit_code: 1, stdout: whole }
+
+    two_clashes = "job feed\ndate feed: 2027-05-01\n" + input
+    stdout = """
+      This plan can't work with your away days. These lines clash:
+
+      line 2  date feed: 2027-05-01
+      line 7  away 2027-05-01
+
+      Without any one of them, the others fit.
+
+      """
+    expect run_command("", input: two_clashes).stdout.contains("emerge")
+    expect run_command("--jobs", input: two_clashes) == CommandResult { exit_code: 1, stdout }
+  })
+}
+
 test "--jobs refuses a plan with no job, whether or not it can work" with scenarios {
   input = each(
     "step graft\nstep emerge\ngap graft -> emerge: 12 days\ndate graft: 2027-05-01\n",

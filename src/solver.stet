@@ -31,7 +31,7 @@ pub spec fn is_least_miss(plan: Plan, trail: [Size], days: Int) -> Bool {
     }
 }
 
-// With `prefer_jobs`, a loop names a plain step only if every loop does.
+// With `prefer_jobs`, a loop or a clash names a plain step only if every one of them does.
 pub fn solve(plan: Plan, prefer_jobs: Bool = false) -> Answer {
   // A plan gets windows only if it can work, and a contradiction only if its gaps and dates can't.
   claim if result is :windows(windows) {
@@ -136,7 +136,12 @@ pub fn solve(plan: Plan, prefer_jobs: Bool = false) -> Answer {
 
       :windows(windows)
     }
-    none => :clash(clashing_lines(plan, proof_only(example)))
+    none => {
+      lines = all_lines(plan)
+      proof all_lines_are_the_plan(plan, lines)
+      found = clashing_lines(plan, lines, proof_only(example))
+      :clash(if prefer_jobs { prefer_job_clash(plan, found, proof_only(example)) } else { found })
+    }
   }
 }
 
