@@ -80,16 +80,24 @@ def shown(day):
     return "open-ended" if day in (FIRST, LAST) else date(day).strftime("%a %Y-%m-%d")
 
 
-def check(steps, jobs, lines):
+def named(kind, meaning):
+    return set() if kind == "away" else set(meaning[:2] if kind == "gap" else meaning[:1])
+
+
+def check(steps, jobs, lines, options):
+    """Returns the exit code, the output, and whether a clash in it names a plain step."""
     listed = [f"{'job' if step in jobs else 'step'} {step}" for step in steps]
     text = "\n".join(listed + [line[0] for line in lines])
-    run = subprocess.run([os.environ["PROGRAM"]], input=text, capture_output=True, text=True, timeout=60)
+    run = subprocess.run([os.environ["PROGRAM"], *options], input=text, capture_output=True, text=True, timeout=60)
     rows = [tuple(re.split("  +", row)) for row in run.stdout.splitlines()]
-    context = f"\n{text}\n{run.stdout}{run.stderr}"
+    context = f"{options}\n{text}\n{run.stdout}{run.stderr}"
     choices, gaps = problem(steps, jobs, lines)
+    names_plain = False
     if can_finish(choices, gaps):
         expected = []
         for step in steps:
+            if options and step not in jobs:
+                continue
             days = [day for day in choices[step]
                     if FIRST <= day <= LAST and can_finish(choices | {step: [day]}, gaps)]
             runs = zip([day for day in days if day - 1 not in days], [day for day in days if day + 1 not in days])
@@ -105,9 +113,19 @@ def check(steps, jobs, lines):
         assert not can_finish(*problem(steps, jobs, clash)), context
         for at in range(len(clash)):
             assert can_finish(*problem(steps, jobs, clash[:at] + clash[at + 1:])), context
-    return run.returncode
+        names_plain = any(named(*line[1:]) - jobs for line in clash)
+        if options and names_plain:
+            assert can_finish(*problem(steps, jobs, [line for line in lines if named(*line[1:]) <= jobs])), context
+    return run.returncode, run.stdout, names_plain
 
 
 rng = random.Random(1)
-codes = [check(*random_plan(rng)) for _ in range(600)]
+codes = []
+for _ in range(600):
+    plan = random_plan(rng)
+    code, output, names_plain = check(*plan, [])
+    _, jobs_output, jobs_names_plain = check(*plan, ["--jobs"])
+    if code == 1 and names_plain == jobs_names_plain:
+        assert jobs_output == output, plan
+    codes.append(code)
 assert min(codes.count(0), codes.count(1)) >= 50, "too few plans of one kind"

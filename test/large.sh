@@ -18,6 +18,16 @@ code=0
 grep -qF 'out by 1 day:' out
 [ "$(grep -c '^line ' out)" -eq 5001 ]
 
+# With every second step a job, the loop needs the plain steps, and the table doesn't.
+sed '1,5000s/^step \(.*[13579]\)$/job \1/' plan > jobs
+code=0
+"$PROGRAM" --jobs jobs > jobs_out || code=$?
+[ "$code" -eq 1 ]
+cmp out jobs_out
+sed '$d' jobs | "$PROGRAM" --jobs > out
+[ "$(wc -l < out)" -eq 2501 ]
+[ "$(tail -n 1 out)" = 's4999  Sat 2040-09-08  Sun 2054-05-17' ]
+
 # Going round these loops once for every step would overflow 64 bits.
 awk 'BEGIN {
   for (n = 0; n < 1600000; n++) print "step " n

@@ -53,30 +53,46 @@ def random_plan(rng):
     return steps, lines, meanings
 
 
-def check(steps, lines, meanings):
-    points = steps + [CALENDAR]
+def least_gaps(points, meanings):
+    """The fewest days from each of these points to each other, by the constraints among them."""
     least = {(a, b): 0 if a == b else -math.inf for a in points for b in points}
     for a, b, n in meanings.values():
-        least[a, b] = max(least[a, b], n)
+        if (a, b) in least:
+            least[a, b] = max(least[a, b], n)
     for via in points:
         for a, b in least:
             least[a, b] = max(least[a, b], least[a, via] + least[via, b])
+    return least
 
-    text = "\n".join(lines)
-    run = subprocess.run([os.environ["PROGRAM"]], input=text, capture_output=True, text=True, timeout=60)
+
+def has_loop(least):
+    return any(least[a, a] > 0 for a, _ in least)
+
+
+def check(steps, lines, meanings, jobs):
+    """If there are jobs, it lists those steps as jobs and asks for just them."""
+    least = least_gaps(steps + [CALENDAR], meanings)
+    wanted, options = jobs or steps, ["--jobs"] if jobs else []
+    text = "\n".join([f"{'job' if step in jobs else 'step'} {step}" for step in steps] + lines[len(steps):])
+    run = subprocess.run([os.environ["PROGRAM"], *options], input=text, capture_output=True, text=True, timeout=60)
     rows = [tuple(re.split("  +", row)) for row in run.stdout.splitlines()]
-    context = f"\n{text}\n{run.stdout}{run.stderr}"
-    if all(least[a, a] == 0 for a in points):
-        expected = [(step, shown(least[CALENDAR, step]), shown(-least[step, CALENDAR])) for step in steps]
+    context = f"{options}\n{text}\n{run.stdout}{run.stderr}"
+    if not has_loop(least):
+        expected = [(step, shown(least[CALENDAR, step]), shown(-least[step, CALENDAR])) for step in wanted]
         assert run.returncode == 0 and rows[1:] == expected, context
     else:
         assert run.returncode == 1, context
         starts, ends, gaps = zip(*(meanings[row] for row in rows[2:-2]))
         assert ends == starts[1:] + starts[:1] and len(set(starts)) == len(starts), context
         assert sum(gaps) > 0 and rows[0][0].endswith(f"out by {days(sum(gaps))}:"), context
+        if has_loop(least_gaps(wanted + [CALENDAR], meanings)):
+            assert set(starts) <= {*wanted, CALENDAR}, context
     return run.returncode
 
 
 rng = random.Random(1)
-codes = [check(*random_plan(rng)) for _ in range(600)]
+plans = [random_plan(rng) for _ in range(600)]
+codes = [check(*plan, []) for plan in plans]
 assert min(codes.count(0), codes.count(1)) >= 100, "too few plans of one kind"
+for steps, lines, meanings in plans:
+    check(steps, lines, meanings, [step for step in steps if rng.random() < 0.6] or steps[:1])

@@ -3,9 +3,10 @@
 # time, so that a busy machine doesn't fail the test.
 set -eu
 
+# Takes the exit code, and perhaps an option.
 expect_exit() {
   code=0
-  (ulimit -t 1; exec "$PROGRAM" plan) > out || code=$?
+  (ulimit -t 1; exec "$PROGRAM" plan ${2-}) > out || code=$?
   [ "$code" -eq "$1" ] || { echo "expected exit code $1, but got $code"; exit 1; }
 }
 
@@ -42,6 +43,14 @@ expect_exit 0
 } | sed '1,99s/^job/step/' > plan
 expect_exit 1
 [ "$(grep -c '^line ' out)" -eq $((99 + 365 + 2)) ]
+
+# A date on the one job makes a second clash, which names no plain step.
+{ echo 'job s99'; echo 'date s99: on or after 2027-01-01'; grep -v '^job' plan; } > two_clashes
+mv two_clashes plan
+expect_exit 1
+grep -q ' s0' out
+expect_exit 1 --jobs
+[ "$(grep -c '^line ' out)" -eq $((365 + 2)) ]
 
 # Away days that go on to the end of the calendar cost nothing where no job can reach them.
 {
