@@ -8,6 +8,7 @@ import ./parser
 import ./plan { Plan }
 import ./report
 import ./solver
+import ./window { Window }
 
 // Prints the earliest and latest date for each step of raising queens, with a row for each unbroken
 // run of days. If the plan can't work, prints a loop of constraints that contradict one another, or
@@ -81,8 +82,17 @@ fn report_error(exit_code: u8, message: Str) -> u8 {
 }
 
 // True if the text and the exit code are the ones for this answer.
-spec fn tells(text: [u8], exit_code: u8, plan: Plan, answer: solver.Answer) -> Bool {
+spec fn tells(
+  text: [u8],
+  exit_code: u8,
+  plan: Plan,
+  answer: solver.Answer,
+  only_jobs: Bool,
+) -> Bool {
   match answer {
+    :windows(windows) if only_jobs => exit_code == 0 and any shown: List<List<Window>> {
+      solver.are_job_windows(plan, windows, shown) and report.shows_windows(text, plan, shown)
+    }
     :windows(windows) => exit_code == 0 and report.shows_windows(text, plan, windows)
     :contradiction(contradiction) =>
       exit_code == 1 and report.shows_contradiction(text, plan, contradiction)
@@ -93,9 +103,11 @@ spec fn tells(text: [u8], exit_code: u8, plan: Plan, answer: solver.Answer) -> B
 // Returns the exit code.
 fn print_answer(plan: Plan, only_jobs: Bool) -> u8 {
   // It prints the solver's answer and nothing else, unless the output fails.
-  claim any solver.solve(solved) returned answer {
+  claim any solver.solve(solved, prefer_jobs) returned answer {
     solved == plan
-      and (result == 3 or (io.printed() is some(text) and tells(text, result, plan, answer)))
+      and prefer_jobs == only_jobs
+      and (result == 3
+        or (io.printed() is some(text) and tells(text, result, plan, answer, only_jobs)))
   }
 
   claim (result == 3) == (io.with_stdout failed _)
@@ -135,6 +147,16 @@ fn main() -> u8 {
 
   claim not read_plan failed _ or (result == 2 and print_answer never called)
   claim print_answer.calls.size <= 1
+
+  // Just the jobs are asked for if the option is given, and only then.
+  claim before read_plan(_, only_jobs) {
+    any cli.read<Options> returned given { only_jobs == given.jobs }
+  }
+
+  claim before print_answer(_, only_jobs) {
+    any cli.read<Options> returned given { only_jobs == given.jobs }
+  }
+
   claim never uses Stdout except [print_answer, cli.read, cli.report]
   claim never panics
 

@@ -1,6 +1,6 @@
 // Works out each step's windows, or finds a loop of constraints that contradict one another, or the
 // lines that clash with the away days.
-part clash, jobs, proofs/solver
+part clash, jobs, proofs/jobs, proofs/solver
 
 import ./network { Limit, Timing, is_by, is_settled, meets_all }
 import ./plan { Away, Constraint, Plan, Schedule, max_steps }
@@ -87,6 +87,15 @@ pub fn solve(plan: Plan, prefer_jobs: Bool = false) -> Answer {
   // the days that it gives, and some schedule misses them by no more.
   claim if result is :contradiction(Contradiction { trail, days_out }) {
     plan.has_loop(trail) and days_out > 0 and is_least_miss(plan, trail, days_out)
+  }
+
+  // With `prefer_jobs`, a plain step is named only if the lines that name none are no help.
+  claim if prefer_jobs and result is :contradiction(Contradiction { trail, .. }) {
+    is_job_trail(plan, trail) or has_no_job_loop(plan)
+  }
+
+  claim if prefer_jobs and result is :clash(lines) {
+    are_job_lines(plan, lines) or has_no_job_clash(plan)
   }
 
   claim never panics
