@@ -38,7 +38,6 @@ fn clashing_lines(plan: Plan, take lines: List<Size>, example: ProofOnly<Timing>
     invariant 0 <= needed <= lines.size and 1 <= stride
     invariant are_in_order(lines) and not can_meet(plan, lines)
     invariant every at in 0..needed { can_meet(plan, lines.without(at)) }
-    invariant every line in lines { (old lines).has(line) }
     decreases (lines.size - needed, stride)
 
     count = min(stride, lines.size - needed)

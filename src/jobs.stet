@@ -93,37 +93,23 @@ fn prefer_job_clash(plan: Plan, found: [Size], example: ProofOnly<Timing>) -> Li
   claim never panics
   claim terminates
 
-  jobs = Set.of(plan.jobs)
-  plain = plan.constraints.filter(constraint => not names_only(constraint, jobs))
-  plain_lines = Set.of(plain.map(constraint => constraint.line))
-  if not found.any(line => plain_lines.has(line)) { return copy found }
+  plain = plain_lines(plan)
+  if not found.any(line => plain.has(line)) { return copy found }
 
-  prove every line in found {
-    if plain_lines.has(line) {
-      any constraint in plain { constraint.line == line }
-    }
-  }
-
-  prove any constraint in plain { found.has(constraint.line) }
-  prove not are_job_lines(plan, found)
-  kept = all_lines(plan).filter(line => not plain_lines.has(line))
-  prove every constraint in plan.constraints {
-    names_only_jobs(plan, constraint) or plain_lines.has(constraint.line)
-  }
-
-  prove are_job_lines(plan, kept)
+  kept = all_lines(plan).filter(line => not plain.has(line))
   if not lines_fit(plan, kept, example) { return clashing_lines(plan, kept, example) }
 
-  prove every line in 1..plan.lines.size + 1 { plain_lines.has(line) or kept.has(line) }
-  prove every lines: List<Size> {
-    if are_job_lines(plan, lines) { can_meet(plan, lines) }
-  } by {
-    prove every constraint in plain { not lines.has(constraint.line) }
-    prove every line in lines { not plain_lines.has(line) }
-    job_lines_fit(plan, kept, lines)
-  }
-
+  proof no_job_clash(plan, plain, kept)
   copy found
+}
+
+// The numbers of the lines that name a plain step.
+fn plain_lines(plan: Plan) -> Set<Size> {
+  claim are_plain_lines(plan, result)
+
+  jobs = Set.of(plan.jobs)
+  plain = plan.constraints.filter(constraint => not names_only(constraint, jobs))
+  Set.of(plain.map(constraint => constraint.line))
 }
 
 fn names_only(constraint: Constraint, steps: Set<Size>) -> Bool {
