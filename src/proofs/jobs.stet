@@ -47,20 +47,4 @@ proof fn no_job_clash(plan: Plan, plain: Set<Size>, kept: [Size]) {
   require are_plain_lines(plan, plain), can_meet(plan, kept)
   require every line in 1..plan.lines.size + 1 { plain.has(line) or kept.has(line) }
   claim has_no_job_clash(plan)
-
-  prove every lines: List<Size> {
-    if are_job_lines(plan, lines) { can_meet(plan, lines) }
-  } by {
-    prove every line in lines { not plain.has(line) }
-    job_lines_fit(plan, kept, lines)
-  }
-}
-
-proof fn job_lines_fit(plan: Plan, kept: [Size], lines: [Size]) {
-  require can_meet(plan, kept), are_job_lines(plan, lines)
-  require every line in lines {
-    if 1 <= line <= plan.lines.size { kept.has(line) }
-  }
-
-  claim can_meet(plan, lines)
 }
