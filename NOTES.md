@@ -14,7 +14,7 @@ A schedule works if it meets all my gaps and dates, and puts no job on an away d
 6. The lines shown as clashing can't all be met, and without any one of them the others can.
 7. No line of my plan is skipped or guessed at. A line that can't be understood, or a misspelled step, stops the run.
 8. With `--jobs`, every job has just the rows that it has without it.
-9. Without `--jobs`, no step is left out of the answer, and the option has no effect on it.
+9. Without `--jobs`, every plan gets the answer that it got before there was such an option.
 
 ## Other rules
 - Case, extra spaces, invisible characters (such as a zero-width space or a direction mark) and the way an accent was typed don't matter in a name, and case doesn't in the other words. A name needs a character that isn't invisible. A step is printed as its `step` or `job` line spells it, in the order of those lines.

@@ -74,6 +74,26 @@ If the gaps and dates contradict one another by themselves, you get the loop. If
 
 It shows one such set at a time, so mending it may uncover another.
 
+## Showing just your jobs
+
+With `--jobs`, the plain steps are left out, so the answer can be pinned up as a work list. They still count in working out the dates. The option may stand before or after the file, and works with standard input too.
+
+    $ out/queen-windows --jobs examples/away.plan
+    Step            Earliest        Latest
+    drone comb in   Thu 2027-04-01  Thu 2027-04-01
+    set up builder  Sat 2027-04-24  Sat 2027-04-24
+                    Sat 2027-05-01  Sat 2027-05-01
+    graft           Sun 2027-04-25  Sun 2027-04-25
+                    Sun 2027-05-02  Sun 2027-05-02
+    check take      Mon 2027-04-26  Tue 2027-04-27
+                    Mon 2027-05-03  Tue 2027-05-04
+    make nucs       Sun 2027-05-02  Mon 2027-05-03
+    ...
+
+If the plan can't work, you get a loop or clashing lines that name only jobs, if there are any. But when every loop, or every clash, needs a plain step, you get one whole, plain steps and all. The lines that were left wouldn't contradict one another, and the line to mend might be a hidden one.
+
+With `--jobs`, a plan with no job is refused, with exit code 2.
+
 ## What's proved, and what's tested
 
 These are proved for every plan, from its text to the answer that's printed.
@@ -90,23 +110,24 @@ These are proved for every plan, from its text to the answer that's printed.
 - It gives windows only if the plan can work, a contradiction only if the gaps and dates can't be met by themselves, and clashing lines only if they can but the plan can't work. It always gives one of the three: it never crashes, overflows or runs forever.
 - The lines that clash are gap, date and away lines, in the plan's order. No schedule meets them all, and without any one of them, some schedule meets the others.
 - A contradiction is one loop of the plan's constraints, which visits no step twice. Its number of days is the least by which any schedule misses those constraints in all.
+- All of that holds with `--jobs` too, which changes no window (src/jobs.stet). A loop then names a plain step only if the gaps and dates that name none can all be met. A clash names one only if the lines that name none can all be met.
 
 **Writing** (src/report.stet, against src/wording.stet)
-- The table has a row for each window that was worked out, step by step and in order, with the step's name on just the first of its rows.
+- The table has a row for each window that was worked out, step by step and in order, with the step's name on just the first of its rows. With `--jobs`, each job has just the rows that it has without it, and a plain step has none.
 - The lines that are shown as clashing are the ones that were found, each with its own number and words.
 - The loop that's shown is the loop that was found: each constraint once, in the loop's order, with its own line number, steps and days, and the days that the loop is out by.
 - A day is written as its own date and weekday, in any year (src/calendar.stet).
 
 **The command** (src/main.stet)
 - It reads the whole of one input, and passes all of it to the parser.
-- It prints the answer for that text and nothing else, and exits with 0 for windows and 1 for a contradiction or a clash, or with 3 if the output fails, unless a closed pipe ends it first. A plan that can't be read gets no answer, and exit code 2.
+- It prints the answer for that text and nothing else, and exits with 0 for windows and 1 for a contradiction or a clash, or with 3 if the output fails, unless a closed pipe ends it first. A plan that can't be read gets no answer, and exit code 2. So does one with no steps or, with `--jobs`, no job.
 - No input makes it crash, unless memory runs out.
 
 The proofs stop at Stet's libraries. They take its word for where a line's spaces are (`unicode.words`) and for which names differ only in case or in how an accent was typed (`unicode.name_key`), and suppose that those calls return. They follow a table's cells as far as `unicode.format_table`, which lines them up and replaces control characters. What those three do is only tested here.
 
-Also only tested are which file is opened, the help, the text of an error message and the line number in it, and which constraint a loop is shown from.
+Also only tested are which file is opened, where `--jobs` may stand, the help, the text of an error message and the line number in it, and which constraint a loop is shown from.
 
-The tests include a search of every schedule for small plans, a separate reader that's compared with the parser on some 17,000 damaged plans, and two separate solvers that each check the built program's output on 600 random ones, with away days and without.
+The tests include a search of every schedule for small plans, a separate reader that's compared with the parser on some 17,000 damaged plans, and two separate solvers that each check the built program's output on 600 random ones, with away days and without, and with `--jobs` and without.
 
 With no away lines, the time grows at worst with steps × constraints. A chain of 5,000 steps takes about 0.2 seconds, and one of 50,000 from 10 to 30, even if it's listed in order. A contradiction in a plan of that size can take as long, however short its loop is.
 
