@@ -99,7 +99,8 @@ With `--jobs`, a plan with no job is refused, with exit code 2.
 These are proved for every plan, from its text to the answer that's printed.
 
 **Reading** (`parse` in src/parser.stet, against src/grammar.stet)
-- A plan is read only if every line is understood, and then it has just the steps, jobs, constraints and away days that its lines give. Otherwise it's refused at the first line that isn't understood. The only other plan that's refused here has away lines and no job, and that's at its first away line.
+- A plan is read only if every line is understood, and then it has just the steps, jobs, constraints and away days that its lines give. Otherwise it's refused at the first line that isn't understood.
+- If every line is understood, the parser refuses the plan only for having away lines and no job. It points to the first away line.
 - No line is skipped unless it's blank or a comment, and a comment ends at the first line break of any kind.
 - A name is matched without its invisible characters, by Unicode's list of them.
 - A date is read only if it's a real one, and as just that day. A weekday is read as the one that's printed beside its dates.
@@ -107,10 +108,10 @@ These are proved for every plan, from its text to the answer that's printed.
 **Solving** (`solve` in src/solver.stet)
 - Every day in a step's windows belongs to some schedule that meets all the gaps and dates and puts no job on an away day, and no such schedule puts a step outside its windows. So a side is open-ended just when nothing limits it, and no job is ever offered an away day.
 - A step's windows are earliest first, and each is as long as it can be.
-- It gives windows only if the plan can work, a contradiction only if the gaps and dates can't be met by themselves, and clashing lines only if they can but the plan can't work. It always gives one of the three: it never crashes, overflows or runs forever.
+- You get windows if the plan can work, and a loop if the gaps and dates can't be met by themselves. If it's the away days that stop it from working, you get clashing lines. The solver never crashes, overflows or runs forever.
 - The lines that clash are gap, date and away lines, in the plan's order. No schedule meets them all, and without any one of them, some schedule meets the others.
-- A contradiction is one loop of the plan's constraints, which visits no step twice. Its number of days is the least by which any schedule misses those constraints in all.
-- All of that holds with `--jobs` too, which changes no window (src/jobs.stet). A loop then names a plain step only if the gaps and dates that name none can all be met. A clash names one only if the lines that name none can all be met.
+- A loop is made of the plan's own constraints, and visits no step twice. It's out by just the days shown: loosening it by that many in all can mend it, and fewer can't.
+- All of that holds with `--jobs` too, which changes no window (src/jobs.stet). A loop then names a plain step only if every loop does, and the same goes for a clash.
 
 **Writing** (src/report.stet, against src/wording.stet)
 - The table has a row for each window that was worked out, step by step and in order, with the step's name on just the first of its rows. With `--jobs`, each job has just the rows that it has without it, and a plain step has none.
@@ -120,15 +121,16 @@ These are proved for every plan, from its text to the answer that's printed.
 
 **The command** (src/main.stet)
 - It reads the whole of one input, and passes all of it to the parser.
-- It prints the answer for that text and nothing else, and exits with 0 for windows and 1 for a contradiction or a clash, or with 3 if the output fails, unless a closed pipe ends it first. A plan that can't be read gets no answer, and exit code 2. So does one with no steps or, with `--jobs`, no job.
+- It prints the answer for that text and nothing else. It exits with 0 for windows, 1 for a loop or a clash, and 3 if the output fails, unless a closed pipe ends it first.
+- A plan that can't be read gets no answer, and exit code 2. So does one with no steps or, with `--jobs`, no job.
 - No input makes it crash, unless memory runs out.
 
 The proofs stop at Stet's libraries. They take its word for where a line's spaces are (`unicode.words`) and for which names differ only in case or in how an accent was typed (`unicode.name_key`), and suppose that those calls return. They follow a table's cells as far as `unicode.format_table`, which lines them up and replaces control characters. What those three do is only tested here.
 
-Also only tested are which file is opened, where `--jobs` may stand, the help, the text of an error message and the line number in it, and which constraint a loop is shown from.
+Also only tested are which file is opened, where `--jobs` may stand, the help, the text of an error message and the line number in it, and which of a loop's lines is shown first. Nothing is proved about speed.
 
 The tests include a search of every schedule for small plans, a separate reader that's compared with the parser on some 17,000 damaged plans, and two separate solvers that each check the built program's output on 600 random ones, with away days and without, and with `--jobs` and without.
 
 With no away lines, the time grows at worst with steps × constraints. A chain of 5,000 steps takes about 0.2 seconds, and one of 50,000 from 10 to 30, even if it's listed in order. A contradiction in a plan of that size can take as long, however short its loop is.
 
-With a year of away days, a hundred steps with a gap or two each take from under 0.1 to 0.4 seconds. The time grows with the gaps and with the rows that are printed. A gap between every two of those steps, which is 4,950 lines, can take up to 4 seconds, and gaps that span so many years that there are two million rows take 5. A chain of 2,000 steps with any away line takes about 20 seconds.
+With a year of away days, a hundred steps with a gap or two each usually take under half a second, but up to 2 seconds if every gap is many months long. The time grows with the gaps and with the rows that are printed. A gap between every two of those steps, which is 4,950 lines, can take up to 4 seconds, and gaps that span so many years that there are two million rows take 5. A chain of 2,000 steps with any away line takes about 20 seconds. If the away weekdays go on until the year 9999 and the plan has no deadline, a hundred jobs can take over two minutes.
