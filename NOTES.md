@@ -1,7 +1,7 @@
 # Notes
 
 ## Open questions about the spec
-- **May `--jobs` name a plain step when the plan can't work without it?** The ticket leaves plain steps out of "whichever answer I get". But a loop with a constraint left out isn't a loop, and the rest of a clash can be met, which would break rules 5 and 6. So those rules win, on just the plans where every loop, or every set of clashing lines, needs a plain step. There the answer is the same as without `--jobs`.
+None.
 
 ## Rules that must always hold
 A schedule works if it meets all my gaps and dates, and puts no job on an away day.
@@ -24,7 +24,7 @@ A schedule works if it meets all my gaps and dates, and puts no job on an away d
 - An away line may repeat a weekday, or name one that its range doesn't have.
 - A plan with away lines and no job is refused at its first away line, even if it has no steps either. Any line that can't be read is reported in its place, wherever that stands.
 - The loop that's shown is any one of them, and not always the worst. The number of days belongs to that loop, so mending it may uncover another. The same goes for clashing lines, which aren't always the fewest.
-- With `--jobs`, a loop or a clash that names no plain step is the same one as without it. One that does is swapped for one that doesn't, if there is one, so a loop's number of days may differ. A loop is never swapped for a clash (rule 4).
+- With `--jobs`, a loop or a clash that names no plain step is the same one as without it. One that does is swapped for one that doesn't, if there is one, so a loop's number of days may differ. If every one needs a plain step, the answer is the same as without `--jobs` (rules 5 and 6). A loop is never swapped for a clash (rule 4).
 - With `--jobs`, "the plan has no jobs" is the last reason to refuse a plan, after no steps and after away lines with no job. It's given even if the plan also can't work.
 - A loop is printed from its "on or after" date, or if it has none, from the first of its "at least" gaps in the file. Only the side of a range that's part of the loop is shown.
 - Clashing lines are whole lines, in the plan's order. Each is quoted as written, with single spaces between its words, and is as safe to print as a name.
