@@ -251,6 +251,37 @@ test "refuses away days that run backward, or that have no job" with scenarios {
   })
 }
 
+test "refuses an away line that covers no day, in its place" with scenarios {
+  input = each(
+    "job graft\ndate graft: 2027-05-08\naway 2027-05-03 to 2027-05-07 on Sat\n",
+    "step graft\naway 2027-05-01\naway 2027-05-03 to 2027-05-08 on Sun\ndate graft: soon\n",
+  )
+  with_tool(() => {
+    expect run_command("", input: input)
+      == refused("line 3: this away line covers no day, since its range has none of its weekdays")
+  })
+}
+
+test "an away line that covers one day is accepted, even if it changes nothing" with scenarios {
+  with_tool(() => {
+    input = """
+      job graft
+      date graft: 2027-05-07 to 2027-05-10
+      away 2027-05-03 to 2027-05-08 on Sat Sun
+      away 2027-05-08 to 2027-05-08 on Sat
+      away 2026-05-09
+
+      """
+    stdout = """
+      Step   Earliest        Latest
+      graft  Fri 2027-05-07  Fri 2027-05-07
+             Sun 2027-05-09  Mon 2027-05-10
+
+      """
+    expect run_command("", input: input) == CommandResult { stdout }
+  })
+}
+
 test "a comment can't hide the date after it" with scenarios {
   ending = each("\u{85}", "\u{2028}")
   with_tool(() => {
