@@ -98,6 +98,13 @@ pub fn parse(text: Str) -> Plan {
     every at, line in plan_lines { is_blank_or_comment(line) or has_line(result, at + 1, line) }
   }
 
+  // No away line is kept that rules out no day.
+  claim if succeeds {
+    every away in result.aways {
+      any day in away.first..away.last + 1 { away.has(day) }
+    }
+  }
+
   claim never panics
   claim terminates
 

@@ -152,6 +152,27 @@ test "a weekday is read as the one that's printed for its days" {
   for other in 0..7 { expect away.weekdays[other] == (other == day % 7) }
 }
 
+test "an away line is read just if one of its dates is printed with one of its weekdays" {
+  first = each(-719_528, -4, may_first, 2_932_882) + each(0..7)  // in 0000, 1969, 2027 and 9999
+  names = ["Mon", "Tue", "Wed", "Thu", "Fri", "Sat", "Sun"]
+  for length in 1..=9 {
+    dates = List.filled_by(length, at => calendar.date_text(first + at))
+    for chosen in 1..128 {
+      var listed = ""
+      for at, name in names {
+        if ((chosen >> at) & 1) == 1 { listed.add(" {name}") }
+      }
+
+      text = "job a\naway {dates[0][4..]} to {dates[length - 1][4..]} on{listed}"
+      if dates.any(date => listed.contains(date[..3])) {
+        expect parse(text).aways.size == 1
+      } else {
+        expect parse(text) fails BadLine { line: 2, .. }
+      }
+    }
+  }
+}
+
 test "an away line that's malformed or backward is refused" {
   range = "away 2027-05-01 to 2027-05-09"
   for line in [
