@@ -14,14 +14,15 @@ A schedule works if it meets all my gaps and dates, and puts no job on an away d
 6. The lines shown as clashing can't all be met, and without any one of them the others can.
 7. No line of my plan is skipped or guessed at. A line that can't be understood, or a misspelled step, stops the run.
 8. With `--jobs`, every job has just the rows that it has without it.
-9. Without `--jobs`, every plan gets the answer that it got before there was such an option.
+9. Without `--jobs`, every plan gets the answer that it got before there was such an option, unless rule 10 changes it.
+10. Every away line of a plan that's answered covers at least one day.
 
 ## Other rules
 - Case, extra spaces, invisible characters (such as a zero-width space or a direction mark) and the way an accent was typed don't matter in a name, and case doesn't in the other words. A name needs a character that isn't invisible. A step is printed as its `step` or `job` line spells it, in the order of those lines.
 - Names that only look alike are different steps: `queen's` differs from `queen’s`, and a Latin `a` from a Cyrillic `а`. Case follows Unicode's default, so the Turkish `İLK` and `ilk` differ too.
 - A step can be listed only once, whether by `step` or by `job`. Several gaps or dates for the same steps all apply.
 - A backward range in a gap or a date, such as `10 to 9 days`, is a contradiction and not a mistake in the file. In an away line it's a mistake. A gap from a step to itself is allowed, and is a contradiction unless it allows 0 days.
-- An away line may repeat a weekday, or name one that its range doesn't have.
+- An away line may repeat a weekday, or name one that its range doesn't have, so long as it covers a day. That day may be on other away lines too, or outside the season. A backward range is refused as backward, and not for covering no day.
 - A plan with away lines and no job is refused at its first away line, even if it has no steps either. Any line that can't be read is reported in its place, wherever that stands.
 - The loop that's shown is any one of them, and not always the worst. The number of days belongs to that loop, so mending it may uncover another. The same goes for clashing lines, which aren't always the fewest.
 - With `--jobs`, a loop or a clash that names no plain step is the same one as without it. One that does is swapped for one that doesn't, if there is one, so a loop's number of days may differ. If every one needs a plain step, the answer is the same as without `--jobs` (rules 5 and 6). A loop is never swapped for a clash (rule 4).

@@ -49,7 +49,7 @@ A negative number of days means before. With no date or away line at all, every 
 
 ## Planning around away days
 
-Away lines may stand anywhere, may overlap, and all apply. No job may fall on an away day, even one with a fixed date, but a plain step may. A plan with away lines and no job is refused, since they would do nothing.
+Away lines may stand anywhere, may overlap, and all apply. No job may fall on an away day, even one with a fixed date, but a plain step may. A plan with away lines and no job is refused, since they would do nothing. So is an away line that covers no day, because its range has none of its weekdays.
 
 Away days can leave holes in a window, even a plain step's. A step then gets a row for each unbroken run of workable days:
 
@@ -101,6 +101,7 @@ These are proved for every plan, from its text to the answer that's printed.
 **Reading** (`parse` in src/parser.stet, against src/grammar.stet)
 - A plan is read only if every line is understood, and then it has just the steps, jobs, constraints and away days that its lines give. Otherwise it's refused at the first line that isn't understood.
 - If every line is understood, the parser refuses the plan only for having away lines and no job. It points to the first away line.
+- Every away line of a plan that's read covers at least one day. One that covers none counts as a line that isn't understood.
 - No line is skipped unless it's blank or a comment, and a comment ends at the first line break of any kind.
 - A name is matched without its invisible characters, by Unicode's list of them.
 - A date is read only if it's a real one, and as just that day. A weekday is read as the one that's printed beside its dates.

@@ -224,6 +224,11 @@ spec fn dates_in(text: [u8]) -> Range? {
 
 spec fn away_in(line: Size, text: [u8]) -> Away? {
   opaque
+  away = try away_as_written(line, text)
+  if away.has_any_day() { away } else { none }
+}
+
+spec fn away_as_written(line: Size, text: [u8]) -> Away? {
   words = text.lower_ascii().word_list()
   first = try date_in(try words.first())
   if words.size == 1 {

@@ -95,6 +95,10 @@ fn away_on(text: Str, line: Size) -> Away? {
   monday = 20_941  // 2027-05-03
   var weekdays = [listed is none; 7]
   for word in (listed else "").words() { weekdays[(monday + try names.find(word)) % 7] = true }
+
+  // One of the weekdays has to come round by the end of the range.
+  waits = List.filled_by(7, days => days).filter(days => weekdays[(first + days).floor_mod(7)])
+  if first + waits[0] > last { return none }
   Away { line, first, last, weekdays }
 }
 

@@ -23,6 +23,7 @@ pub type Problem =
   | bad_date_line
   | bad_away
   | backward_away
+  | empty_away
   | no_job
   | repeated_step(Text)
   | unknown_step(Text)
@@ -38,6 +39,7 @@ pub fn Problem.message(self) -> Text {
     :bad_date_line => `expected "date STEP:" and then "DATE", "DATE to DATE", "on or after DATE" or "on or before DATE", with dates like 2027-05-01`
     :bad_away => `expected "away" and then "DATE", "DATE to DATE" or "DATE to DATE on Mon Tue", with dates like 2027-05-01`
     :backward_away => "these away days end before they begin"
+    :empty_away => "this away line covers no day, since its range has none of its weekdays"
     :no_job => `away days only apply to jobs, and there are none: write "job" in place of "step" for each step that needs you there`
     :repeated_step(name) => "there is already a step called \"{name}\""
     :unknown_step(name) => "no step called \"{name}\" is listed above this line"
@@ -62,6 +64,7 @@ type Draft {
   }
   claim every job in @jobs { job < @steps.size }
   claim every constraint in @constraints { constraint.is_among(@steps.size) }
+  claim every away in @aways { away.has_any_day() }
 
 spec fn Draft.names(self) -> List<List<u8>> { @steps.map(step => step.bytes) }
 
@@ -98,11 +101,9 @@ pub fn parse(text: Str) -> Plan {
     every at, line in plan_lines { is_blank_or_comment(line) or has_line(result, at + 1, line) }
   }
 
-  // No away line is kept that rules out no day.
+  // Every away line covers at least one day.
   claim if succeeds {
-    every away in result.aways {
-      any day in away.first..away.last + 1 { away.has(day) }
-    }
+    every away in result.aways { away.has_any_day() }
   }
 
   claim never panics
@@ -254,6 +255,7 @@ fn parse_dates(text: Str) -> Range {
 
 fn parse_away(line: Size, text: Str) -> Away {
   claim if succeeds { away_in(line, text) == some(result) } else { away_in(line, text) is none }
+  claim if succeeds { result.has_any_day() }
 
   lowered = text.lower_ascii()
   words = lowered.words().list()
@@ -266,7 +268,20 @@ fn parse_away(line: Size, text: Str) -> Away {
   }
 
   if last < first { fail Problem.backward_away }
-  Away { line, first, last, weekdays }
+  away = Away { line, first, last, weekdays }
+  if not covers_a_day(away) { fail Problem.empty_away }
+  away
+}
+
+// An away line has at least one weekday, so this looks at no more than a week.
+fn covers_a_day(away: Away) -> Bool {
+  claim result == away.has_any_day()
+
+  for day in away.first..away.last + 1 {
+    if away.weekdays[day.floor_mod(7)] { return true }
+  }
+
+  false
 }
 
 fn parse_weekdays(words: [Str]) -> Weekdays {

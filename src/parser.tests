@@ -142,8 +142,11 @@ test "each form of away line" {
   one_day = Away { line: 2, first: may_first, last: may_first, weekdays: every_weekday }
   expect away_on_line(each("away 2027-05-01", " AWAY\t2027-05-01 TO 2027-05-01")) == one_day
   expect away_on_line("away 2027-05-01 to 2027-05-09") == Away { ..one_day, last: may_first + 8 }
-  expect away_on_line("away 2027-05-01 to 2027-05-01 On wed THU Wed")
-    == Away { ..one_day, weekdays: [true, false, false, false, false, false, true] }
+  expect away_on_line("away 2027-05-01 to 2027-05-05 On wed THU Wed") == Away {
+    ..one_day,
+    last: may_first + 4,
+    weekdays: [true, false, false, false, false, false, true],
+  }
 }
 
 test "a weekday is read as the one that's printed for its days" {
@@ -167,7 +170,7 @@ test "an away line is read just if one of its dates is printed with one of its w
       if dates.any(date => listed.contains(date[..3])) {
         expect parse(text).aways.size == 1
       } else {
-        expect parse(text) fails BadLine { line: 2, .. }
+        expect parse(text) fails BadLine { line: 2, problem: :empty_away }
       }
     }
   }
@@ -223,7 +226,7 @@ const every_form = """
   away 2028-03-09
   away 2028-03-01 to 2028-03-09
   away 2028-03-01 to 2028-03-30 on Mon Tue Wed Thu Fri Sat Sun
-  away 2028-03-01 to 2028-03-01 on Sun
+  away 2028-03-05 to 2028-03-05 on Sun
   """
 
 fn reading_of(text: Str) -> model.Reading {

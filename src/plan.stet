@@ -57,6 +57,11 @@ pub spec fn Away.has(self, day: Int) -> Bool {
   @first <= day <= @last and @weekdays[day.floor_mod(7)]
 }
 
+pub spec fn Away.has_any_day(self) -> Bool {
+  opaque
+  any day in @first..@last + 1 { @has(day) }
+}
+
 pub spec fn is_away(aways: [Away], day: Int) -> Bool {
   any away in aways { away.has(day) }
 }

@@ -84,13 +84,27 @@ def named(kind, meaning):
     return set() if kind == "away" else set(meaning[:2] if kind == "gap" else meaning[:1])
 
 
-def check(steps, jobs, lines, options):
-    """Returns the exit code, the output, and whether a clash in it names a plain step."""
+def run_plan(steps, jobs, lines, options):
+    """Returns the finished run, and what to show if it's wrong."""
     listed = [f"{'job' if step in jobs else 'step'} {step}" for step in steps]
     text = "\n".join(listed + [line[0] for line in lines])
     run = subprocess.run([os.environ["PROGRAM"], *options], input=text, capture_output=True, text=True, timeout=60)
+    return run, f"{options}\n{text}\n{run.stdout}{run.stderr}"
+
+
+def drop_empty_aways(steps, jobs, lines):
+    """Checks that each away line that covers no day is refused in turn, and takes it out."""
+    for line in [line for line in lines if line[1:] == ("away", set())]:
+        run, context = run_plan(steps, jobs, lines, [])
+        reason = f"line {len(steps) + lines.index(line) + 1}: this away line covers no day"
+        assert run.returncode == 2 and not run.stdout and reason in run.stderr, context
+        lines.remove(line)
+
+
+def check(steps, jobs, lines, options):
+    """Returns the exit code, the output, and whether a clash in it names a plain step."""
+    run, context = run_plan(steps, jobs, lines, options)
     rows = [tuple(re.split("  +", row)) for row in run.stdout.splitlines()]
-    context = f"{options}\n{text}\n{run.stdout}{run.stderr}"
     choices, gaps = problem(steps, jobs, lines)
     names_plain = False
     if can_finish(choices, gaps):
@@ -123,6 +137,7 @@ rng = random.Random(1)
 codes = []
 for _ in range(600):
     plan = random_plan(rng)
+    drop_empty_aways(*plan)
     code, output, names_plain = check(*plan, [])
     _, jobs_output, jobs_names_plain = check(*plan, ["--jobs"])
     if code == 1 and names_plain == jobs_names_plain:
