@@ -314,6 +314,61 @@ test "a step is found though its name was pasted with an invisible character" wi
   })
 }
 
+test "two files can be joined, though each begins with a byte-order mark" with scenarios {
+  with_tool(() => {
+    steps = "\u{feff}job graft\r\nstep emerge\r\ngap graft -> emerge: 12 days\r\ndate graft: 2027-05-01 to 2027-05-03\r\n"
+    away_days = "\u{feff}away 2027-05-02\r\n"
+    stdout = """
+      Step    Earliest        Latest
+      graft   Sat 2027-05-01  Sat 2027-05-01
+              Mon 2027-05-03  Mon 2027-05-03
+      emerge  Thu 2027-05-13  Thu 2027-05-13
+              Sat 2027-05-15  Sat 2027-05-15
+
+      """
+    expect run_command("", input: steps + away_days) == CommandResult { stdout }
+  })
+}
+
+test "a line may begin with a mix of spaces and invisible characters" with scenarios {
+  with_tool(() => {
+    input = """
+      \u{feff}\u{feff}job graft
+      \u{feff}# The second file
+       \u{200b}\t\u{200e}step emerge
+      \u{2060} gap graft -> emerge: 12 days
+      \u{200b}date emerge: 2027-05-13 to 2027-05-14
+
+      """
+    stdout = "Step   Earliest        Latest\ngraft  Sat 2027-05-01  Sun 2027-05-02\n"
+    expect run_command("--jobs", input: input) == CommandResult { stdout }
+  })
+}
+
+test "a clashing line is quoted from its first visible character" with scenarios {
+  with_tool(() => {
+    input = "job graft\n\u{200b} date graft: 2027-05-02\n\u{feff}\n\u{feff}away 2027-05-02\n"
+    stdout = """
+      This plan can't work with your away days. These lines clash:
+
+      line 2  date graft: 2027-05-02
+      line 4  away 2027-05-02
+
+      Without any one of them, the others fit.
+
+      """
+    expect run_command("", input: input) == CommandResult { exit_code: 1, stdout }
+  })
+}
+
+test "an invisible character inside a keyword is refused" with scenarios {
+  with_tool(() => {
+    input = "job graft\n\u{feff}date graft: 2027-05-01\naw\u{200b}ay 2027-05-02\n"
+    expect run_command("", input: input)
+      == refused("line 3: a line has to begin with step, job, gap, date, away or #")
+  })
+}
+
 test "a plan that can't be read gets a reason, and no windows" with scenarios {
   with_tool(() => {
     expect run_command("x") == refused("\"x\": no such file or folder")
