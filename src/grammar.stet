@@ -8,6 +8,18 @@ pub spec fn lines_in(text: [u8]) -> List<List<u8>> {
   lines.lines_of(text.strip_prefix("\u{feff}") else text).map(line => tidy(line))
 }
 
+// Putting spaces and invisible characters before any of a plan's lines doesn't change its lines,
+// which are all that `parse` goes by.
+pub proof fn line_starts_are_ignored(text: Str, starts: [Text], padded: Str) {
+  require lines.lines_of(text).size == starts.size, lines.lines_of(padded).size == starts.size
+  require every start in starts { not has_visible_char(start) }
+  require every at, start in starts {
+    lines.lines_of(padded)[at] == start.bytes + lines.lines_of(text)[at]
+  }
+
+  claim lines_in(padded) == lines_in(text)
+}
+
 spec fn tidy(line: [u8]) -> [u8] {
   opaque
   if line.size <= 1 << 48 and line.utf8() is some(text) and unicode.words(text) returns _ {

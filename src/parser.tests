@@ -234,6 +234,20 @@ fn reading_of(text: Str) -> model.Reading {
   :plan(plan)
 }
 
+test "no space or invisible character at the start of a line changes how a plan is read" {
+  set_time_limit(120s)
+  spaces = " \t\u{a0}\u{1680}\u{2003}\u{202f}\u{205f}\u{3000}".char_list()
+  unseen = unseen_chars() + spaces
+  text = every_form + each("\n\n", "\n\nstop")
+  expected = reading_of(text)
+  for at, char in unseen {
+    space = spaces[at % spaces.size]
+    for start in ["{char}", "{space}{char}{char}{space}{unseen[at / 2]}"] {
+      expect (start, reading_of(start + text.replace("\n", "\n{start}"))) == (start, expected)
+    }
+  }
+}
+
 test "a character that's added, changed or lost anywhere is read as the model reads it" {
   set_time_limit(120s)
   put = each(
