@@ -47,6 +47,8 @@ It shows one loop at a time. It exits with 0 if the plan works, 1 if it can't, 2
 
 A negative number of days means before. With no date or away line at all, every step is open-ended.
 
+Spaces and invisible characters at the start of a line are ignored, such as a byte-order mark or a pasted zero-width space.
+
 ## Planning around away days
 
 Away lines may stand anywhere, may overlap, and all apply. No job may fall on an away day, even one with a fixed date, but a plain step may. A plan with away lines and no job is refused, since they would do nothing. So is an away line that covers no day, because its range has none of its weekdays.
@@ -103,6 +105,7 @@ These are proved for every plan, from its text to the answer that's printed.
 - If every line is understood, the parser refuses the plan only for having away lines and no job. It points to the first away line.
 - Every away line of a plan that's read covers at least one day. One that covers none counts as a line that isn't understood.
 - No line is skipped unless it's blank or a comment, and a comment ends at the first line break of any kind.
+- Spaces and invisible characters at the start of any line never change the plan that's read, or the line at which it's refused.
 - A name is matched without its invisible characters, by Unicode's list of them.
 - A date is read only if it's a real one, and as just that day. A weekday is read as the one that's printed beside its dates.
 

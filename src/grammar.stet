@@ -3,9 +3,10 @@
 // spellings differ only in case or in how an accent was typed.
 part of parser
 
-// The plan's lines, each with one space between its words and none around them.
+// The plan's lines, each from its first visible character, with one space between its words and
+// none after them.
 pub spec fn lines_in(text: [u8]) -> List<List<u8>> {
-  lines.lines_of(text.strip_prefix("\u{feff}") else text).map(line => tidy(line))
+  lines.lines_of(text).map(line => tidy(from_first_visible(line)))
 }
 
 // Putting spaces and invisible characters before any of a plan's lines doesn't change its lines,
@@ -18,6 +19,19 @@ pub proof fn line_starts_are_ignored(text: Str, starts: [Text], padded: Str) {
   }
 
   claim lines_in(padded) == lines_in(text)
+
+  prove every at in 0..starts.size {
+    from_first_visible(lines.lines_of(padded)[at]) == from_first_visible(lines.lines_of(text)[at])
+  } by {
+    start_is_skipped(starts[at], lines.lines_of(text)[at])
+  }
+}
+
+spec fn from_first_visible(line: [u8]) -> [u8] {
+  decreases line.size
+
+  if line.size == 0 or not utf8_whole(line, 0) or is_visible(utf8_point(line, 0)) { return line }
+  from_first_visible(line[utf8_width(line[0])..])
 }
 
 spec fn tidy(line: [u8]) -> [u8] {
@@ -100,9 +114,11 @@ spec fn is_name(name: [u8]) -> Bool {
 }
 
 spec fn has_visible_char(name: [u8]) -> Bool {
-  any code in utf8_chars(name) {
-    not is_blank_char(code) and not unicode.is_default_ignorable_spec(code)
-  }
+  any code in utf8_chars(name) { is_visible(code) }
+}
+
+spec fn is_visible(code: Int) -> Bool {
+  not is_blank_char(code) and not unicode.is_default_ignorable_spec(code)
 }
 
 spec fn step_called(steps: [List<u8>], name: [u8]) -> Size? {

@@ -33,13 +33,13 @@ pub fn read(text: Str) -> Reading {
   :plan(Plan { steps, jobs, constraints, aways, lines: plain_lines(text) })
 }
 
-// The lines, with one space between their words.
+// The lines, from their first visible characters, with one space between their words.
 fn plain_lines(text: Str) -> List<Text> {
   var lines: List<Text> = [""]
-  for char in text.trim_prefix("\u{feff}").replace("\r\n", "\n").chars {
+  for char in text.replace("\r\n", "\n").chars {
     if Int(char) is 0x0a..=0x0d | 0x85 | 0x2028 | 0x2029 {
       lines.push("")
-    } else {
+    } else if not (unicode.is_default_ignorable(char) and lines[lines.size - 1].trim() == "") {
       lines[lines.size - 1].push_char(if char.is_space() { ' ' } else { char })
     }
   }

@@ -12,8 +12,6 @@ import ./calendar
 import ./lines
 import ./plan { Away, Constraint, Days, Plan, Weekdays, every_weekday, max_days }
 
-const byte_order_mark = "\u{feff}"
-
 pub data BadLine { line: Size, problem: Problem }
 
 pub type Problem =
@@ -110,7 +108,7 @@ pub fn parse(text: Str) -> Plan {
   claim terminates
 
   var draft = Draft {}, tidied_lines = List<Text>()
-  for index, written in lines.split(text.trim_prefix(byte_order_mark)) {
+  for index, written in lines.split(text) {
     invariant every at in 0..index { is_understood(plan_lines, at) }
     invariant draft.names() == steps_in(plan_lines[..index])
     invariant draft.jobs == jobs_in(plan_lines, index)
@@ -119,8 +117,8 @@ pub fn parse(text: Str) -> Plan {
     invariant tidied_lines.map(line => line.bytes) == plan_lines[..index]
 
     line = index + 1
-    tidied = unicode.words(written).join(" ")
-    prove tidied == tidy(written)
+    tidied = unicode.words(trim_unseen_start(written)).join(" ")
+    prove tidied == tidy(from_first_visible(written))
     prove plan_lines[index] == tidied
     proof one_more_line(plan_lines, index)
     draft.add_line(line, tidied) catch problem { fail BadLine { line, problem } }
@@ -199,7 +197,20 @@ fn Draft.find_step(self, name: Str) -> Size {
 fn shows_nothing(name: Str) -> Bool {
   claim result == not has_visible_char(name)
 
-  name.char_list().all(char => char.is_space() or unicode.is_default_ignorable(char))
+  name.char_list().all(is_unseen)
+}
+
+// Any line may begin with a byte-order mark, since files can be joined.
+fn trim_unseen_start(line: Str) -> Str {
+  claim result == from_first_visible(line)
+
+  unicode.split_prefix_where(line, is_unseen).1
+}
+
+fn is_unseen(char: Char) -> Bool {
+  claim result == not is_visible(Int(char))
+
+  char.is_space() or unicode.is_default_ignorable(char)
 }
 
 // Two names are the same step if they have the same key. It leaves out invisible characters, which

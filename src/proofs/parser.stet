@@ -1,4 +1,5 @@
-// Why a plan that follows the grammar has something from each of its lines.
+// Why a plan that follows the grammar has something from each of its lines, and nothing from
+// what can't be seen at their starts.
 part of parser
 
 spec fn steps_on(line: [u8]) -> List<List<u8>> {
@@ -47,5 +48,21 @@ proof fn no_line_is_skipped(plan_lines: [List<u8>], plan: Plan) {
   } by {
     line_says_something(steps_in(plan_lines[..at]), at + 1, line)
     line_is_kept(plan_lines, at, plan_lines.size)
+  }
+}
+
+proof fn start_is_skipped(start: [u8], line: [u8]) {
+  require is_utf8(start), not has_visible_char(start)
+  claim from_first_visible(start + line) == from_first_visible(line)
+  decreases start.size
+
+  if start.size > 0 {
+    utf8_rest(start)
+    rest = start[utf8_width(start[0])..]
+    prove utf8_chars(start) == [utf8_point(start, 0)] + utf8_chars(rest)
+    prove not is_visible(utf8_point(start, 0))
+    prove utf8_whole(start + line, 0) and utf8_point(start + line, 0) == utf8_point(start, 0)
+    prove (start + line)[utf8_width(start[0])..] == rest + line
+    start_is_skipped(rest, line)
   }
 }
