@@ -32,6 +32,9 @@ diff expected out
 if [ -w /dev/full ]; then
   expect_exit 3 sh -c '"$PROGRAM" plan > /dev/full'
   expect_text err 'the output is incomplete'
+  mv err expected
+  expect_exit 3 sh -c '"$PROGRAM" --help > /dev/full'
+  diff expected err
 fi
 
 echo 'date transfer: 2028-03-04' >> plan
