@@ -157,6 +157,10 @@ fn main() -> u8 {
     any cli.read<Options> returned given { only_jobs == given.jobs }
   }
 
+  // Lost output always gets exit code 3. So nothing prints by Console, which can't report a loss,
+  // and nothing ends the program with a code of its own.
+  claim result <= 3 and (result == 3) == (io.with_stdout failed _)
+  claim Console.print never called and Console.line never called and Exit.quit never called
   claim never uses Stdout except [print_answer, cli.read, cli.report]
   claim never panics
 
