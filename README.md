@@ -25,7 +25,7 @@ Any date in a window can work, but choosing one may narrow the other windows. On
 
     To mend this loop, loosen it by 2 days in all.
 
-It shows one loop at a time. It exits with 0 if the plan works, 1 if it can't, 2 if it can't be read, and 3 if the answer can't be written. If it's piped into a program that stops reading, such as `head`, it ends quietly, and the shell shows 141.
+It shows one loop at a time. It exits with 0 if the plan works, 1 if it can't, 2 if it can't be read, and 3 if the answer or the help can't be written. If it's piped into a program that stops reading, such as `head`, it ends quietly, and the shell shows 141.
 
 ## Writing a plan
 
@@ -126,12 +126,13 @@ These are proved for every plan, from its text to the answer that's printed.
 **The command** (src/main.stet)
 - It reads the whole of one input, and passes all of it to the parser.
 - It prints the answer for that text and nothing else. It exits with 0 for windows, 1 for a loop or a clash, and 3 if the output fails, unless a closed pipe ends it first.
+- If the help can't be written, it exits with 3 too.
 - A plan that can't be read gets no answer, and exit code 2. So does one with no steps or, with `--jobs`, no job.
 - No input makes it crash, unless memory runs out.
 
 The proofs stop at Stet's libraries. They take its word for where a line's spaces are (`unicode.words`) and for which names differ only in case or in how an accent was typed (`unicode.name_key`), and suppose that those calls return. They follow a table's cells as far as `unicode.format_table`, which lines them up and replaces control characters. What those three do is only tested here.
 
-Also only tested are which file is opened, where `--jobs` may stand, the help, the text of an error message and the line number in it, and which of a loop's lines is shown first. Nothing is proved about speed.
+Also only tested are which file is opened, where `--jobs` may stand, what the help says, the text of an error message and the line number in it, and which of a loop's lines is shown first. Nothing is proved about speed.
 
 The tests include a search of every schedule for small plans, a separate reader that's compared with the parser on some 17,000 damaged plans, and two separate solvers that each check the built program's output on 600 random ones, with away days and without, and with `--jobs` and without.
 

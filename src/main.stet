@@ -120,18 +120,33 @@ fn print_answer(plan: Plan, only_jobs: Bool) -> u8 {
     :clash(lines) => report.clash_text(plan, lines)
   }
 
+  print_output(output, if answer is :windows(_) { 0 } else { 1 })
+}
+
+fn print_help(help: [LogLine]) -> u8 {
+  claim result == if io.with_stdout failed _ { 3 } else { 0 }
+
+  print_output(help.map(line => "{line}\n").join(""), 0)
+}
+
+// Returns the exit code, which becomes 3 if the output can't be written.
+fn print_output(output: Str, exit_code: u8) -> u8 {
   io.with_stdout(add => add(output)) catch e {
     return report_error(3, "the output is incomplete: {e.text()}")
   }
 
-  if answer is :windows(_) { 0 } else { 1 }
+  exit_code
 }
 
 fn main() -> u8 {
-  // A command line that isn't run gets the exit code of its report.
+  // A command line that isn't run gets the exit code of its help or its report.
   claim cli.read called
-  claim after cli.read failed _ {
-    any cli.report returned exit_code { exit_code == result }
+  claim after cli.read failed stop {
+    if stop.reason is :help {
+      any print_help returned exit_code { exit_code == result }
+    } else {
+      any cli.report returned exit_code { exit_code == result }
+    }
   }
 
   // Nothing else takes any of the input.
@@ -161,10 +176,14 @@ fn main() -> u8 {
   // and nothing ends the program with a code of its own.
   claim result <= 3 and (result == 3) == (io.with_stdout failed _)
   claim Console.print never called and Console.line never called and Exit.quit never called
-  claim never uses Stdout except [print_answer, cli.read, cli.report]
+  claim never uses Stdout except [print_answer, print_help, cli.read, cli.report]
+  claim before print_help { cli.read failed _ }
   claim never panics
 
-  options = cli.read<Options>("queen-windows") catch e { return cli.report(e) }
+  options = cli.read<Options>("queen-windows", prints_help: false) catch e {
+    return if e.reason is :help { print_help(e.help) } else { cli.report(e) }
+  }
+
   plan = read_plan(options.file, options.jobs) catch e { return report_error(2, e.message) }
   print_answer(plan, options.jobs)
 }

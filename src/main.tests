@@ -667,6 +667,8 @@ test "--jobs doesn't change why a plan can't be read" with scenarios {
 test "the help gives the plan's format and the option" with scenarios {
   with_tool(() => {
     help = run_command("--help").stdout
+    expect help.starts_with("usage: queen-windows [options] [FILE]\n")
+    expect help.ends_with("\n  -h, --help\n")
     for form in ["gap NAME -> NAME", "job NAME", "DATE to DATE on Mon", "With --jobs"] {
       expect help.contains(form)
     }
