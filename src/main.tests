@@ -291,6 +291,14 @@ test "a comment can't hide the date after it" with scenarios {
   })
 }
 
+test "a comment runs to the end of its line, even over a date" with scenarios {
+  with_tool(() => {
+    stdout = "Step   Earliest        Latest\ngraft  Sat 2027-05-01  Mon 2027-05-03\n"
+    input = "job graft\ndate graft: 2027-05-01 to 2027-05-03\n# end of batch date graft: 2027-05-02"
+    expect run_command("", input: input) == CommandResult { stdout }
+  })
+}
+
 test "an invisible character doesn't make a second step of the same name" with scenarios {
   with_tool(() => {
     input = """
