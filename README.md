@@ -14,18 +14,20 @@ Build it with `stet release -o out/queen-windows`, and give it a plan, as a file
 
 Any date in a window can work, but choosing one may narrow the other windows. Once you've chosen, add the date to the plan and run it again. Here the date comes too soon:
 
-    $ (cat examples/spring.plan; echo 'date check for eggs: 2027-05-18') | out/queen-windows
+    $ (cat examples/spring.plan; echo; echo 'date check for eggs: 2027-05-18') | out/queen-windows
     This plan can't work. This loop of constraints is out by 2 days:
 
     line 14  graft is on or after Sat 2027-05-01
     line 9   emergence is at least 11 days after graft
     line 11  mating flights is at least 5 days after emergence
     line 12  check for eggs is at least 3 days after mating flights
-    line 16  check for eggs is on or before Tue 2027-05-18
+    line 17  check for eggs is on or before Tue 2027-05-18
 
     To mend this loop, loosen it by 2 days in all.
 
 It shows one loop at a time. It exits with 0 if the plan works, 1 if it can't, 2 if it can't be read, and 3 if the answer or the help can't be written. If it's piped into a program that stops reading, such as `head`, it ends quietly, and the shell shows 141.
+
+Plans that you join need a line break between them, which the bare `echo` supplies, as in `(cat steps.plan; echo; cat holidays.plan) | out/queen-windows`. A file may end without one, and a comment runs to the end of its line, so it would silently swallow the next line.
 
 ## Writing a plan
 
