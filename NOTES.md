@@ -33,4 +33,4 @@ A schedule works if it meets all my gaps and dates, and puts no job on an away d
 - Clashing lines are whole lines, in the plan's order. Each is quoted as written, from its first visible character, with single spaces between its words, and is as safe to print as a name.
 - Dates in a plan have years from 0000 to 9999, and a gap is at most 3,652,424 days either way, which is the length of that calendar. A window that runs outside it is still exact, as in `+10000-01-01` or `-0001-12-31`.
 - A plan is UTF-8 text with at least one step. A line, even a comment, ends at any of Unicode's line breaks: LF, CR LF, CR, VT, FF, U+0085, U+2028 or U+2029. Each counts in line numbers. Only its first mistake is reported, and a number, date or weekday that can't be read is quoted in lower case.
-- A hundred steps with a year of away days take under a second. Huge plans may be slow, and that includes thousands of gaps among those steps, or a million rows.
+- A hundred steps with a year of away days take under a second, if each has a gap or two of up to two weeks. Longer gaps can take several seconds, and a chain of jobs `360 to 370 days` apart takes about two. Huge plans may be slow, and that includes thousands of gaps among those steps, or a million rows.

@@ -140,4 +140,4 @@ The tests include a search of every schedule for small plans, a separate reader 
 
 With no away lines, the time grows at worst with steps × constraints. A chain of 5,000 steps takes about 0.2 seconds, and one of 50,000 from 10 to 30, even if it's listed in order. A contradiction in a plan of that size can take as long, however short its loop is.
 
-With a year of away days, a hundred steps with a gap or two each usually take under half a second, but up to 2 seconds if every gap is many months long. The time grows with the gaps and with the rows that are printed. A gap between every two of those steps, which is 4,950 lines, can take up to 4 seconds, and gaps that span so many years that there are two million rows take 5. A chain of 2,000 steps with any away line takes about 20 seconds. If the away weekdays go on until the year 9999 and the plan has no deadline, a hundred jobs can take over two minutes.
+With a year of away days, a hundred steps with a gap or two each take under a second if no gap is over two weeks. Longer gaps can take several seconds: a chain of 100 jobs, each `360 to 370 days` after the last, takes about 2. The time grows with the gaps and with the rows that are printed. A gap between every two of those steps, which is 4,950 lines, can take up to 4 seconds, and gaps that span so many years that there are two million rows take about 5. A chain of 2,000 steps with any away line takes about 20 seconds. If the away weekdays go on until the year 9999 and the plan has no deadline, a hundred jobs can take about three minutes.

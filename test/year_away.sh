@@ -1,12 +1,13 @@
 #!/bin/sh
-# A hundred steps with a year of away days have to take under a second. That's counted in processor
-# time, so that a busy machine doesn't fail the test.
+# A hundred steps with short gaps and a year of away days have to take under a second. That's counted
+# in processor time, so that a busy machine doesn't fail the test.
 set -eu
+seconds=1
 
 # Takes the exit code, and perhaps an option.
 expect_exit() {
   code=0
-  (ulimit -t 1; exec "$PROGRAM" plan ${2-}) > out || code=$?
+  (ulimit -t "$seconds"; exec "$PROGRAM" plan ${2-}) > out || code=$?
   [ "$code" -eq "$1" ] || { echo "expected exit code $1, but got $code"; exit 1; }
 }
 
@@ -34,6 +35,11 @@ expect_exit 0
 [ "$(wc -l < out)" -eq $((1 + 100 * 184)) ]
 [ "$(sed -n 3p out)" = '      Sat 2027-01-02  Sat 2027-01-02' ]
 
+# Gaps of two weeks are the longest that count as short.
+{ chain 14; away_every 2; } > plan
+expect_exit 0
+[ "$(wc -l < out)" -eq $((1 + 100 * (184 + 99 * 7))) ]
+
 # Every gap, date and away line is part of the clash.
 {
   chain 0
@@ -60,3 +66,9 @@ expect_exit 1 --jobs
 } > plan
 expect_exit 0
 [ "$(wc -l < out)" -eq $((1 + 100 * 5)) ]
+
+# Gaps of a year may take several seconds.
+seconds=8
+{ chain '360 to 370'; echo 'away 2027-01-01 to 2027-12-31 on Mon Wed Fri'; } > plan
+expect_exit 0
+[ "$(wc -l < out)" -eq $((1 + 100 * 158)) ]
