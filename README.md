@@ -55,6 +55,8 @@ Spaces and invisible characters at the start of a line are ignored, such as a by
 
 Away lines may stand anywhere, may overlap, and all apply. No job may fall on an away day, even one with a fixed date, but a plain step may. A plan with away lines and no job is refused, since they would do nothing. So is an away line that covers no day, because its range has none of its weekdays.
 
+End each away range with your season, and give the last job a deadline, as in `date cage queens: on or before 2027-06-20`. Don't end a range in 9999 to mean "from now on". Every workable date is listed, so with no deadline that can print millions of rows. And if your jobs never fit between the away days, it can take minutes to offer you the year +10000. Every day after your last range counts as free, so it's the deadline that gets you the clashing lines in place of a date after the season.
+
 Away days can leave holes in a window, even a plain step's. A step then gets a row for each unbroken run of workable days:
 
     $ out/queen-windows examples/away.plan
@@ -136,7 +138,7 @@ The proofs stop at Stet's libraries. They take its word for where a line's space
 
 Also only tested are which file is opened, where `--jobs` may stand, what the help says, the text of an error message and the line number in it, and which of a loop's lines is shown first. Nothing is proved about speed.
 
-The tests include a search of every schedule for small plans, a separate reader that's compared with the parser on some 17,000 damaged plans, and two separate solvers that each check the built program's output on 600 random ones, with away days and without, and with `--jobs` and without.
+The tests include a search of every schedule for small plans, a separate reader that's compared with the parser on some 17,000 damaged plans, and two separate solvers that each check the built program's output on 600 random ones, with away days and without, and with `--jobs` and without. The commands that are shown above with their output are run too.
 
 With no away lines, the time grows at worst with steps × constraints. A chain of 5,000 steps takes about 0.2 seconds, and one of 50,000 from 10 to 30, even if it's listed in order. A contradiction in a plan of that size can take as long, however short its loop is.
 
