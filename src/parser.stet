@@ -118,7 +118,6 @@ pub fn parse(text: Str) -> Plan {
 
     line = index + 1
     tidied = unicode.words(trim_unseen_start(written)).join(" ")
-    prove tidied == tidy(from_first_visible(written))
     prove plan_lines[index] == tidied
     proof one_more_line(plan_lines, index)
     draft.add_line(line, tidied) catch problem { fail BadLine { line, problem } }

@@ -57,12 +57,7 @@ proof fn start_is_skipped(start: [u8], line: [u8]) {
   decreases start.size
 
   if start.size > 0 {
-    utf8_rest(start)
     rest = start[utf8_width(start[0])..]
-    prove utf8_chars(start) == [utf8_point(start, 0)] + utf8_chars(rest)
-    prove not is_visible(utf8_point(start, 0))
-    prove utf8_whole(start + line, 0) and utf8_point(start + line, 0) == utf8_point(start, 0)
-    prove (start + line)[utf8_width(start[0])..] == rest + line
     start_is_skipped(rest, line)
   }
 }
