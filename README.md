@@ -130,7 +130,7 @@ These are proved for every plan, from its text to the answer that's printed.
 **The command** (src/main.stet)
 - It reads the whole of one input, and passes all of it to the parser.
 - It prints the answer for that text and nothing else. It exits with 0 for windows, 1 for a loop or a clash, and 3 if the output fails, unless a closed pipe ends it first.
-- If the help can't be written, it exits with 3 too.
+- If the help can't be written, it exits with 3 too, again unless a closed pipe ends it first.
 - A plan that can't be read gets no answer, and exit code 2. So does one with no steps or, with `--jobs`, no job.
 - No input makes it crash, unless memory runs out.
 
