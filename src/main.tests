@@ -35,6 +35,57 @@ test "prints each step's window, from a file or from standard input" with scenar
   })
 }
 
+test "a gap may be negative, have one side, or lead from a step to itself" with scenarios {
+  with_tool(() => {
+    input = """
+      step set up builder
+      step graft
+      step move cells
+      step order cages
+      gap graft -> set up builder: -2 to -1 days
+      gap graft -> move cells: 9 to 10 days
+      gap graft -> order cages: at most 5 days
+      gap graft -> graft: 0 to 3 days
+      date graft: 2028-02-20
+
+      """
+    stdout = """
+      Step            Earliest        Latest
+      set up builder  Fri 2028-02-18  Sat 2028-02-19
+      graft           Sun 2028-02-20  Sun 2028-02-20
+      move cells      Tue 2028-02-29  Wed 2028-03-01
+      order cages     open-ended      Fri 2028-02-25
+
+      """
+    expect run_command("-", input: input) == CommandResult { stdout }
+  })
+}
+
+test "a window may run past either end of the calendar" with scenarios {
+  with_tool(() => {
+    input = """
+      step before
+      step first
+      step last
+      step after
+      date first: 0000-01-01
+      date last: 9999-12-31
+      gap before -> first: 1 day
+      gap last -> after: 1 to 2 days
+
+      """
+    stdout = """
+      Step    Earliest          Latest
+      before  Fri -0001-12-31   Fri -0001-12-31
+      first   Sat 0000-01-01    Sat 0000-01-01
+      last    Fri 9999-12-31    Fri 9999-12-31
+      after   Sat +10000-01-01  Sun +10000-01-02
+
+      """
+    expect run_command("", input: input) == CommandResult { stdout }
+  })
+}
+
 test "shows a loop through two dates, and no constraint that isn't on it" with scenarios {
   with_tool(() => {
     input = spring.utf8_lossy() + "date check for eggs: 2027-05-18\n"
@@ -54,6 +105,31 @@ test "shows a loop through two dates, and no constraint that isn't on it" with s
   })
 }
 
+test "shows a loop of gaps that has no date" with scenarios {
+  with_tool(() => {
+    input = """
+      step graft
+      step move cells
+      step emerge
+      gap graft -> emerge: at most 12 days
+      gap emerge -> move cells: at most -3 days
+      gap graft -> move cells: at least 10 days
+
+      """
+    stdout = """
+      This plan can't work. This loop of constraints is out by 1 day:
+
+      line 6  move cells is at least 10 days after graft
+      line 5  move cells is at most -3 days after emerge
+      line 4  emerge is at most 12 days after graft
+
+      To mend this loop, loosen it by 1 day in all.
+
+      """
+    expect run_command("", input: input) == CommandResult { exit_code: 1, stdout }
+  })
+}
+
 test "a line can contradict itself" with scenarios {
   with_tool(() => {
     stdout = """
@@ -66,6 +142,26 @@ test "a line can contradict itself" with scenarios {
 
       """
     input = "step a\nstep b\ngap a -> b: 10 to 9 days"
+    expect run_command("", input: input) == CommandResult { exit_code: 1, stdout }
+  })
+}
+
+test "a range of dates that runs backward contradicts itself" with scenarios {
+  with_tool(() => {
+    input = """
+      step graft
+      date graft: 2027-05-08 to 2027-05-03
+
+      """
+    stdout = """
+      This plan can't work. This loop of constraints is out by 5 days:
+
+      line 2  graft is on or after Sat 2027-05-08
+      line 2  graft is on or before Mon 2027-05-03
+
+      To mend this loop, loosen it by 5 days in all.
+
+      """
     expect run_command("", input: input) == CommandResult { exit_code: 1, stdout }
   })
 }
@@ -322,6 +418,25 @@ test "a step is found though its name was pasted with an invisible character" wi
   })
 }
 
+test "a name is matched however it's typed, and printed as it was listed" with scenarios {
+  with_tool(() => {
+    input = """
+      STEP Graft   #2
+      step Éclosion
+      Gap graft #2->e\u{301}CLO\u{200b}SION : 11 TO 12 Days
+      date GRAFT #2: 2027-05-01
+
+      """
+    stdout = """
+      Step      Earliest        Latest
+      Graft #2  Sat 2027-05-01  Sat 2027-05-01
+      Éclosion  Wed 2027-05-12  Thu 2027-05-13
+
+      """
+    expect run_command("", input: input) == CommandResult { stdout }
+  })
+}
+
 test "two files can be joined, though each begins with a byte-order mark" with scenarios {
   with_tool(() => {
     steps = "\u{feff}job graft\r\nstep emerge\r\ngap graft -> emerge: 12 days\r\ndate graft: 2027-05-01 to 2027-05-03\r\n"
@@ -387,6 +502,14 @@ test "a plan that can't be read gets a reason, and no windows" with scenarios {
       .contains("like 2027-05-01")
     write_file("latin1", concat(["step ", [u8(0xe9)]]))
     expect run_command("latin1") == refused("the plan isn't UTF-8 text")
+  })
+}
+
+test "a mistake's line number counts every kind of line break" with scenarios {
+  with_tool(() => {
+    input = "step graft\r\n# a note\u{2028}\rjob Graft\ndate garft: 2027-05-01\n"
+    expect run_command("", input: input)
+      == refused(`line 4: there is already a step called "Graft"`)
   })
 }
 
@@ -584,6 +707,34 @@ test "with --jobs, a loop that needs a plain step is still shown whole" with sce
   })
 }
 
+test "with --jobs, a deadline that's too early is shown with the plain step before it"
+    with scenarios {
+  with_tool(() => {
+    input = """
+      job graft
+      step emerge
+      job check eggs
+      gap graft -> emerge: 12 days
+      gap emerge -> check eggs: at least 9 days
+      date graft: on or after 2027-05-08
+      date check eggs: on or before 2027-05-25
+
+      """
+    stdout = """
+      This plan can't work. This loop of constraints is out by 4 days:
+
+      line 6  graft is on or after Sat 2027-05-08
+      line 4  emerge is at least 12 days after graft
+      line 5  check eggs is at least 9 days after emerge
+      line 7  check eggs is on or before Tue 2027-05-25
+
+      To mend this loop, loosen it by 4 days in all.
+
+      """
+    expect run_command("--jobs", input: input) == CommandResult { exit_code: 1, stdout }
+  })
+}
+
 test "--jobs shows a loop of jobs in place of one that names a plain step" with scenarios {
   with_tool(() => {
     input = """
@@ -642,6 +793,33 @@ test "with --jobs, a clash names a plain step only if it has to, and is then who
       """
     expect run_command("", input: two_clashes).stdout.contains("emerge")
     expect run_command("--jobs", input: two_clashes) == CommandResult { exit_code: 1, stdout }
+  })
+}
+
+test "--jobs shows a clash of jobs, though a plain step clashes with the same away line"
+    with scenarios {
+  with_tool(() => {
+    input = """
+      job feed
+      job graft
+      step emerge
+      date feed: 2027-05-09
+      date emerge: 2027-05-20
+      gap graft -> emerge: 12 days
+      away 2027-05-08 to 2027-05-09
+
+      """
+    stdout = """
+      This plan can't work with your away days. These lines clash:
+
+      line 4  date feed: 2027-05-09
+      line 7  away 2027-05-08 to 2027-05-09
+
+      Without any one of them, the others fit.
+
+      """
+    write_file("batch.plan", input)
+    expect run_command("batch.plan --jobs") == CommandResult { exit_code: 1, stdout }
   })
 }
 
