@@ -169,6 +169,46 @@ pub fn tighten(limits: [Limit], start: [Int?]) -> Outcome {
   }
 }
 
+// The most days by which each point can be after `from`, or none if nothing limits that. `example`
+// shows that the limits can be met.
+pub fn reach_from(
+  limits: [Limit],
+  point_count: Size,
+  from: Size,
+  example: ProofOnly<Timing>,
+) -> List<Int?> {
+  proved require from < point_count <= max_steps + 1
+  proved require example.days.size == point_count and meets_all(example.days, limits)
+  claim result.size == point_count and result[from] == some(0) and is_in_reach(result)
+  claim every limit in limits { is_settled(result, limit) }
+  claim every timing: Timing {
+    if timing.days.size == point_count and meets_all(timing.days, limits) {
+      every point, each in result {
+        if each is some(days) { timing.days[point] <= timing.days[from] + days }
+      }
+    }
+  } by {
+    can_count_from(limits, timing, from)
+  }
+
+  claim never panics
+  claim terminates
+
+  var start: List<Int?> = List.filled(point_count, none)
+  start[from] = 0
+  match tighten(limits, start) {
+    :settled(reach) => {
+      proof can_count_from(limits, example, from)
+      reach
+    }
+    :stuck(trail) => {
+      proof loop_is_unmet(limits, trail, example.days)
+      prove false  // The panic below can't be reached.
+      panic("the limits can all be met")
+    }
+  }
+}
+
 // Follows the causes back from `first` until a point comes up again, and returns the part between
 // its two visits.
 fn trace_loop(

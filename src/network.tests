@@ -35,3 +35,10 @@ test "a loop is found in the first round if it takes a day lower than any chain 
   limits = List.filled(4, limit(0, 0, -max_days)) + [limit(1, 1, -1)]
   expect tighten(limits, [0, 0, 0]) == :stuck([3])
 }
+
+test "a reach counts from any point, and leaves out those that it doesn't limit" {
+  limits = [limit(1, 0, 5), limit(2, 1, -2)]
+  example: ProofOnly<Timing> = proof_only(Timing { days: [0, 5, 3] })
+  expect reach_from(limits, 3, 0, example) == [0, 5, 3]
+  expect reach_from(limits, 3, 1, example) == [none, 0, -2]
+}

@@ -2,7 +2,7 @@
 // lines that clash with the away days.
 part clash, jobs, proofs/jobs, proofs/solver
 
-import ./network { Limit, Timing, is_by, is_settled, meets_all }
+import ./network { Limit, Timing, is_settled, meets_all, reach_from }
 import ./plan { Away, Constraint, Plan, Schedule, max_steps }
 import ./sweep { Puzzle, far }
 import ./window { Day, Window, are_runs, covers }
@@ -165,8 +165,8 @@ fn unbroken_windows(plan: Plan, limits: [Limit], example: ProofOnly<Timing>) -> 
 
   origin = plan.steps.size
   reversed = limits.map(limit => in_reverse(limit))
-  latest = latest_days(limits, origin, proof_only(example))
-  latest_in_reverse = latest_days(reversed, origin, proof_only(backward(example)))
+  latest = reach_from(limits, origin + 1, origin, example)
+  latest_in_reverse = reach_from(reversed, origin + 1, origin, proof_only(backward(example)))
   windows = List.filled_by(origin, step => Window {
     earliest: latest_in_reverse[step].map(day => -day),
     latest: latest[step],
@@ -202,28 +202,4 @@ fn to_limit(constraint: Constraint, origin: Size) -> Limit {
 // The same limit if time ran backward, so that the earliest days become the latest.
 fn in_reverse(limit: Limit) -> Limit {
   Limit { point: limit.base, base: limit.point, most: limit.most }
-}
-
-// Each point's latest day when `origin`, the last point, is on day 0. `example` shows that the
-// limits can be met.
-fn latest_days(limits: [Limit], origin: Size, example: ProofOnly<Timing>) -> List<Int?> {
-  proved require is_anchored(example, limits, origin) and origin <= max_steps
-  claim is_frontier(result, limits, origin) and network.is_in_reach(result)
-  claim every timing: Timing {
-    if is_anchored(timing, limits, origin) { is_by(timing.days, result) }
-  }
-
-  claim never panics
-  claim terminates
-
-  var start: List<Int?> = List.filled(origin + 1, none)
-  start[origin] = 0
-  match network.tighten(limits, start) {
-    :settled(latest) => latest
-    :stuck(trail) => {
-      proof network.loop_is_unmet(limits, trail, example.days)
-      prove false  // The panic below can't be reached.
-      panic("the limits can all be met")
-    }
-  }
 }

@@ -118,41 +118,11 @@ pub fn workable_runs(puzzle: Puzzle, example: ProofOnly<Timing>) -> List<List<Wi
   slots = try sweep.first_slots(puzzle.jobs)
   var windows = List<List<Window>>()
   for point in 0..puzzle.origin {
-    windows.push(sweep.runs_of(point, slots, reach_from(puzzle, point, example)))
+    reach = network.reach_from(puzzle.limits, puzzle.origin + 1, point, example)
+    windows.push(sweep.runs_of(point, slots, reach))
   }
 
   windows
-}
-
-// The most days by which each point can be after this one, going by the limits alone.
-fn reach_from(puzzle: Puzzle, point: Size, example: ProofOnly<Timing>) -> List<Int?> {
-  proved require puzzle.has_example(example) and point < puzzle.origin
-  claim is_reach(puzzle, point, result)
-  claim never panics
-  claim terminates
-
-  var start: List<Int?> = List.filled(puzzle.origin + 1, none)
-  start[point] = 0
-  match network.tighten(puzzle.limits, start) {
-    :settled(reach) => {
-      prove every timing: Timing {
-        if timing.days.size == reach.size and meets_all(timing.days, puzzle.limits) {
-          every other, each in reach {
-            if each is some(days) { timing.days[other] <= timing.days[point] + days }
-          }
-        }
-      } by {
-        can_count_from(puzzle.limits, timing, point)
-      }
-
-      reach
-    }
-    :stuck(trail) => {
-      proof network.loop_is_unmet(puzzle.limits, trail, example.days)
-      prove false  // The panic below can't be reached.
-      panic("the limits can all be met")
-    }
-  }
 }
 
 // Takes a point from its latest day back to its earliest. It stops only where some point has to

@@ -194,3 +194,12 @@ pub proof fn stretched_loop_is_overrun_by_its_total(
   stretched_day(limits, trail, point_count, 0)
   stretched_day(limits, trail, point_count, last)
 }
+
+spec fn counted_from(timing: Timing, point: Int) -> Timing {
+  Timing { days: timing.days.map(day => day - (timing.days.get(point) else 0)) }
+}
+
+proof fn can_count_from(limits: [Limit], timing: Timing, point: Int) {
+  require meets_all(timing.days, limits)
+  claim meets_all(counted_from(timing, point).days, limits)
+}

@@ -78,15 +78,6 @@ spec fn is_reach(puzzle: Puzzle, from: Int, reach: [Int?]) -> Bool {
     }
 }
 
-spec fn counted_from(timing: Timing, point: Int) -> Timing {
-  Timing { days: timing.days.map(day => day - (timing.days.get(point) else 0)) }
-}
-
-proof fn can_count_from(limits: [Limit], timing: Timing, point: Int) {
-  require meets_all(timing.days, limits)
-  claim meets_all(counted_from(timing, point).days, limits)
-}
-
 // Puts each point on its latest day. Those that have none keep to the example, `delay` days later.
 spec fn latest_timing(example: Timing, slots: [Window], delay: Int) -> Timing {
   Timing {
