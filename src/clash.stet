@@ -22,6 +22,18 @@ pub spec fn can_meet(plan: Plan, lines: [Size]) -> Bool {
 
 fn all_lines(plan: Plan) -> List<Size> { List.filled_by(plan.lines.size, index => index + 1) }
 
+fn find_clash(plan: Plan, example: ProofOnly<Timing>) -> List<Size> {
+  proved require is_example(example, plan)
+  proved require every schedule: Schedule { not schedule.works_for(plan) }
+  claim is_clash(plan, result)
+  claim never panics
+  claim terminates
+
+  lines = all_lines(plan)
+  proof all_lines_are_the_plan(plan, lines)
+  clashing_lines(plan, lines, example)
+}
+
 // Leaves out one line after another, for as long as the rest still clash. While that goes well it
 // leaves out twice as many each time, since most lines have nothing to do with the clash.
 fn clashing_lines(plan: Plan, take lines: List<Size>, example: ProofOnly<Timing>) -> List<Size> {

@@ -48,11 +48,19 @@ pub fn job_windows(plan: Plan, windows: [List<Window>]) -> List<List<Window>> {
   List.filled_by(windows.size, step => if jobs.has(step) { windows[step] } else { [] })
 }
 
+fn prefer_job_conflict(plan: Plan, limits: [Limit], found: Conflict) -> Conflict {
+  proved require translates(plan, limits) and is_conflict(plan, limits, found)
+
+  match found {
+    :contradiction(trail) => :contradiction(prefer_job_loop(plan, limits, trail))
+    :clash(lines, example) => :clash(prefer_job_clash(plan, lines, example), example)
+  }
+}
+
 // Returns a loop that names no plain step if there is one, or else the loop that was found.
 fn prefer_job_loop(plan: Plan, limits: [Limit], found: [Size]) -> List<Size> {
-  proved require translates(plan, limits) and network.is_negative_loop(limits, found)
-  claim network.is_negative_loop(limits, result)
-    and result.size <= max(found.size, plan.steps.size + 1)
+  proved require translates(plan, limits) and is_loop(limits, plan.steps.size, found)
+  claim is_loop(limits, plan.steps.size, result)
   claim is_job_trail(plan, result) or has_no_job_loop(plan)
   claim result == found or (is_job_trail(plan, result) and not is_job_trail(plan, found))
   claim never panics
@@ -63,20 +71,18 @@ fn prefer_job_loop(plan: Plan, limits: [Limit], found: [Size]) -> List<Size> {
 
   indexes: List<Size> = List.filled_by(limits.size, index => index)
   kept = indexes.filter(index => names_only(plan.constraints[index], jobs))
-  everywhere: List<Int?> = List.filled(plan.steps.size + 1, some(0))
   job_limits = kept.map(index => limits[index])
-  match network.tighten(job_limits, everywhere) {
-    :settled(days) => {
-      spec timing = from_origin(Timing { days: days.map(day => day else 0) })
+  match find_loop(job_limits, plan.steps.size) {
+    :no_loop(example) => {
       prove every index, constraint in plan.constraints {
         if names_only_jobs(plan, constraint) {
-          kept.has(index) and without_origin(timing).miss(constraint) == 0
+          kept.has(index) and without_origin(example).miss(constraint) == 0
         }
       }
 
       copy found
     }
-    :stuck(among_kept) => {
+    :found(among_kept) => {
       trail = among_kept.map(at => kept[at])
       proof is_loop_of_all(limits, kept, job_limits, among_kept, trail)
       trail

@@ -16,6 +16,15 @@ pub type Answer =
   | contradiction(Contradiction)
   | clash(List<Size>)  // the numbers of the lines that can't all be met
 
+// A trail has the indexes of a loop's limits. An example is a timing that meets every limit, though
+// it may put a job on an away day.
+type LoopSearch = found(trail: List<Size>) | no_loop(example: ProofOnly<Timing>)
+
+// Why a plan can't work.
+type Conflict =
+  | contradiction(trail: List<Size>)
+  | clash(lines: List<Size>, example: ProofOnly<Timing>)
+
 pub spec fn is_workable(plan: Plan, step: Int, day: Int) -> Bool {
   any schedule: Schedule {
     schedule.works_for(plan) and schedule.days.get(step) == some(day)
@@ -104,57 +113,63 @@ pub fn solve(plan: Plan, prefer_jobs: Bool = false) -> Answer {
   // The network has a point for each step, and a last one for the day that dates count from.
   origin = plan.steps.size
   limits = plan.constraints.map(constraint => to_limit(constraint, origin))
+  var conflict: Conflict = match find_loop(limits, origin) {
+    :found(trail) => :contradiction(trail)
+    :no_loop(example) => {
+      if take find_windows(plan, limits, example) is some(windows) { return :windows(windows) }
+      :clash(find_clash(plan, example), example)
+    }
+  }
+
+  if prefer_jobs { conflict = prefer_job_conflict(plan, limits, conflict) }
+  to_answer(proof_only(plan), limits, conflict)
+}
+
+fn find_loop(limits: [Limit], origin: Size) -> LoopSearch {
+  proved require network.is_within(limits, origin + 1) and origin <= max_steps
+  claim if result is :found(trail) { is_loop(limits, origin, trail) }
+  claim if result is :no_loop(example) {
+    is_anchored(example, limits, origin) and every day in example.days { -far <= day <= far }
+  }
+
+  claim never panics
+  claim terminates
 
   // Every point starts with a day, so that a loop is found even if no date leads to it.
   everywhere: List<Int?> = List.filled(origin + 1, some(0))
-  settled = match network.tighten(limits, everywhere) {
-    :settled(days) => days
-    :stuck(found) => {
-      trail = if prefer_jobs { prefer_job_loop(plan, limits, found) } else { found }
-      days_out = -trail.sum(index => limits[index].most)
-      proof is_plans_loop(plan, limits, trail)
-      proof loop_is_out_by_its_total(plan, limits, trail)
-      return :contradiction(Contradiction { trail, days_out })
-    }
-  }
-
-  spec example = from_origin(Timing { days: settled.map(day => day else 0) })
-  proof timing_is_schedule(plan, limits, example)
-  prove is_example(example, plan)
-  if plan.aways.is_empty() {
-    return :windows(unbroken_windows(plan, limits, proof_only(example)))
-  }
-
-  puzzle = Puzzle { limits, origin, jobs: plan.jobs, aways: plan.aways }
-  proof puzzle_is_plan(plan, puzzle)
-  match sweep.workable_runs(puzzle, proof_only(example)) {
-    some(windows) => {
-      prove every step, runs in windows { are_windows(plan, step, runs) } by {
-        runs_are_windows(plan, puzzle, step, runs)
-      }
-
-      prove every job in plan.jobs {
-        every away in plan.aways {
-          every day in away.first..away.last + 1 {
-            if away.weekdays[day.floor_mod(7)] { not covers(windows[job], day) }
-          }
-        }
-      } by {
-        offers_no_away_day(plan, job, windows[job], away, Day { number: day })
-      }
-
-      :windows(windows)
-    }
-    none => {
-      lines = all_lines(plan)
-      proof all_lines_are_the_plan(plan, lines)
-      found = clashing_lines(plan, lines, proof_only(example))
-      :clash(if prefer_jobs { prefer_job_clash(plan, found, proof_only(example)) } else { found })
-    }
+  match network.tighten(limits, everywhere) {
+    :stuck(trail) => :found(trail)
+    :settled(days) =>
+      :no_loop(proof_only(from_origin(Timing { days: days.map(day => day else 0) })))
   }
 }
 
-// With no away days a step has just one window, so two passes find them all.
+// Each step's windows, or none if the away days leave no schedule.
+fn find_windows(plan: Plan, limits: [Limit], example: ProofOnly<Timing>) -> List<List<Window>>? {
+  proved require translates(plan, limits) and is_example(example, plan)
+  claim (result is not none) == any schedule: Schedule { schedule.works_for(plan) }
+  claim if result is some(windows) {
+    windows.size == plan.steps.size
+      and every step, runs in windows { are_windows(plan, step, runs) }
+  }
+
+  claim if result is some(windows) { offers_no_away_day(plan, windows) }
+  claim never panics
+  claim terminates
+
+  // The sweep would give the same windows, but it searches the whole network once for each step. On
+  // a chain of 2,000 steps that takes hundreds of times as long.
+  if plan.aways.is_empty() { return unbroken_windows(plan, limits, example) }
+
+  puzzle = Puzzle { limits, origin: plan.steps.size, jobs: plan.jobs, aways: plan.aways }
+  proof example_carries_over(plan, puzzle, example)
+  proof puzzle_is_plan(plan, puzzle)
+  windows = try sweep.workable_runs(puzzle, example)
+  proof swept_runs_are_windows(plan, puzzle, windows)
+  windows
+}
+
+// With no away days a step has just one window, so two searches find them all.
 fn unbroken_windows(plan: Plan, limits: [Limit], example: ProofOnly<Timing>) -> List<List<Window>> {
   proved require plan.aways.size == 0 and translates(plan, limits)
   proved require is_anchored(example, limits, plan.steps.size)
@@ -189,6 +204,23 @@ fn unbroken_windows(plan: Plan, limits: [Limit], example: ProofOnly<Timing>) -> 
   }
 
   windows.map(window => [window])
+}
+
+fn to_answer(plan: ProofOnly<Plan>, limits: [Limit], take conflict: Conflict) -> Answer {
+  proved require translates(plan, limits) and is_conflict(plan, limits, conflict)
+  claim if result is :contradiction(Contradiction { trail, days_out }) {
+    plan.has_loop(trail) and days_out > 0 and is_least_miss(plan, trail, days_out)
+  }
+
+  match take conflict {
+    :contradiction(trail) => {
+      days_out = -trail.sum(index => limits[index].most)
+      proof is_plans_loop(plan, limits, trail)
+      proof loop_is_out_by_its_total(plan, limits, trail)
+      :contradiction(Contradiction { trail, days_out })
+    }
+    :clash(lines, _) => :clash(lines)
+  }
 }
 
 fn to_limit(constraint: Constraint, origin: Size) -> Limit {

@@ -163,6 +163,17 @@ spec fn is_example(timing: Timing, plan: Plan) -> Bool {
     and every day in timing.days { -far <= day <= far }
 }
 
+spec fn is_loop(limits: [Limit], origin: Int, trail: [Size]) -> Bool {
+  network.is_negative_loop(limits, trail) and trail.size <= origin + 1
+}
+
+spec fn is_conflict(plan: Plan, limits: [Limit], conflict: Conflict) -> Bool {
+  match conflict {
+    :contradiction(trail) => is_loop(limits, plan.steps.size, trail)
+    :clash(lines, example) => is_clash(plan, lines) and is_example(example, plan)
+  }
+}
+
 spec fn poses(plan: Plan, puzzle: Puzzle) -> Bool {
   translates(plan, puzzle.limits)
     and puzzle.origin == plan.steps.size
@@ -193,9 +204,40 @@ proof fn runs_are_windows(plan: Plan, puzzle: Puzzle, step: Int, runs: [Window])
   puzzle_is_plan(plan, puzzle)
 }
 
-proof fn offers_no_away_day(plan: Plan, job: Size, runs: [Window], away: Away, day: Day) {
+proof fn skips_away_day(plan: Plan, job: Size, runs: [Window], away: Away, day: Day) {
   require are_windows(plan, job, runs), plan.jobs.has(job), plan.aways.has(away)
   claim if away.has(day.number) { not covers(runs, day.number) }
+}
+
+spec fn offers_no_away_day(plan: Plan, windows: [List<Window>]) -> Bool {
+  windows.size == plan.steps.size and every job in plan.jobs {
+    every away in plan.aways {
+      every day in away.first..away.last + 1 {
+        if away.has(day) { not covers(windows[job], day) }
+      }
+    }
+  }
+}
+
+proof fn swept_runs_are_windows(plan: Plan, puzzle: Puzzle, windows: [List<Window>]) {
+  require poses(plan, puzzle), windows.size == plan.steps.size
+  require every step, runs in windows { puzzle.has_runs(step, runs) }
+  claim every step, runs in windows { are_windows(plan, step, runs) }
+  claim offers_no_away_day(plan, windows)
+
+  prove every step, runs in windows { are_windows(plan, step, runs) } by {
+    runs_are_windows(plan, puzzle, step, runs)
+  }
+
+  prove every job in plan.jobs {
+    every away in plan.aways {
+      every day in away.first..away.last + 1 {
+        if away.has(day) { not covers(windows[job], day) }
+      }
+    }
+  } by {
+    skips_away_day(plan, job, windows[job], away, Day { number: day })
+  }
 }
 
 proof fn all_lines_are_the_plan(plan: Plan, lines: [Size]) {
