@@ -3,7 +3,11 @@
 //
 // If two timings both work, so does the one that gives each point the later of its two days. So
 // among those that keep a point on or before some day, one is the latest for every point at once.
-// The sweep holds that one, and pushes it further and further back.
+// The sweep holds that one, and moves it earlier and earlier.
+//
+// It holds it as a slot for each point: a run of days that ends on the point's latest day, and has
+// no day that's barred to it. So a job's slot has no away day, the origin's is just day 0, and any
+// other point's has no start. A slot has no end until something limits its point.
 part proofs/sweep
 
 import ./free_days { FreeDays }
@@ -62,11 +66,12 @@ pub spec fn Puzzle.has_runs(self, point: Int, runs: [Window]) -> Bool {
 type Sweep {
   limits_from: List<List<Limit>>,
   origin: Size,
+  jobs: [Size],
   free_days: FreeDays,
   puzzle: ProofOnly<Puzzle>,
   example: ProofOnly<Timing>,
 }
-  claim @puzzle.has_example(@example) and @origin == @puzzle.origin
+  claim @puzzle.has_example(@example) and @origin == @puzzle.origin and @jobs == @puzzle.jobs
   claim @free_days.aways == @puzzle.aways
   claim @limits_from.size == @origin + 1 and every limit in @puzzle.limits {
     limit.base <= @origin and @limits_from[limit.base].has(limit)
@@ -87,6 +92,7 @@ fn Sweep.new(puzzle: Puzzle, example: ProofOnly<Timing>) -> Sweep {
   Sweep {
     limits_from,
     origin: puzzle.origin,
+    jobs: puzzle.jobs,
     free_days: FreeDays(puzzle.aways),
     puzzle: proof_only(puzzle),
     example,
@@ -99,7 +105,7 @@ pub fn can_work(puzzle: Puzzle, example: ProofOnly<Timing>) -> Bool {
   claim never panics
   claim terminates
 
-  Sweep(puzzle, example).first_slots(puzzle.jobs) is not none
+  Sweep(puzzle, example).first_slots() is not none
 }
 
 // For each point but the origin, the runs of days that it can take, earliest first. It's none if
@@ -115,7 +121,7 @@ pub fn workable_runs(puzzle: Puzzle, example: ProofOnly<Timing>) -> List<List<Wi
   claim terminates
 
   sweep = Sweep(puzzle, example)
-  slots = try sweep.first_slots(puzzle.jobs)
+  slots = try sweep.first_slots()
   var windows = List<List<Window>>()
   for point in 0..puzzle.origin {
     reach = network.reach_from(puzzle.limits, puzzle.origin + 1, point, example)
@@ -123,6 +129,35 @@ pub fn workable_runs(puzzle: Puzzle, example: ProofOnly<Timing>) -> List<List<Wi
   }
 
   windows
+}
+
+// The slots of the latest timing that works, or none if the puzzle can't work.
+fn Sweep.first_slots(self) -> List<Window>? {
+  claim (result is not none) == any timing: Timing { @puzzle.is_solved_by(timing) }
+  claim if result is some(slots) {
+    are_settled(@puzzle, @example, slots) and every timing: Timing {
+      if @puzzle.is_solved_by(timing) { is_under(timing, slots) }
+    }
+  }
+
+  claim never panics
+  claim terminates
+
+  last_run = @free_days.last_run()
+  var slots = List.filled(@origin + 1, Window { earliest: none, latest: none })
+  for job in @jobs {
+    invariant every point, slot in slots {
+      slot.latest is none
+        and (slot.earliest is none or (slot == last_run and @puzzle.is_job(point)))
+    }
+
+    slots[job] = last_run
+  }
+
+  slots[@origin] = Window { earliest: 0, latest: 0 }
+  if not @settle(edit slots, @origin) { return none }
+  proof latest_timing_works(@puzzle, @example, slots, 6 * far)
+  slots
 }
 
 // Takes a point from its latest day back to its earliest. It stops only where some point has to
@@ -161,7 +196,7 @@ fn Sweep.runs_of(self, point: Size, first_slots: [Window], reach: [Int?]) -> Lis
 
     add_earlier(edit runs, days)
     earliest = days.earliest else break
-    if not @push_back(edit slots, point, earliest - 1) or not @settle(edit slots, point) { break }
+    if not @cut_slot(edit slots, point, earliest - 1) or not @settle(edit slots, point) { break }
   }
 
   proof backward_runs(runs)
@@ -226,40 +261,9 @@ fn add_earlier(edit runs: List<Window>, days: Window) {
   }
 }
 
-// Each point has a slot: a run of days that ends on its latest day, and has no day that's barred
-// to it. These are the slots before any point is pushed back, or none if the puzzle can't work.
-fn Sweep.first_slots(self, jobs: [Size]) -> List<Window>? {
-  proved require jobs == @puzzle.jobs
-  claim (result is not none) == any timing: Timing { @puzzle.is_solved_by(timing) }
-  claim if result is some(slots) {
-    are_settled(@puzzle, @example, slots) and every timing: Timing {
-      if @puzzle.is_solved_by(timing) { is_under(timing, slots) }
-    }
-  }
-
-  claim never panics
-  claim terminates
-
-  last_run = @free_days.last_run()
-  var slots = List.filled(@origin + 1, Window { earliest: none, latest: none })
-  for job in jobs {
-    invariant every point, slot in slots {
-      slot.latest is none
-        and (slot.earliest is none or (slot == last_run and @puzzle.is_job(point)))
-    }
-
-    slots[job] = last_run
-  }
-
-  slots[@origin] = Window { earliest: 0, latest: 0 }
-  if not @settle(edit slots, @origin) { return none }
-  proof latest_timing_works(@puzzle, @example, slots, 6 * far)
-  slots
-}
-
-// Cuts a point's slot off after `day`. A job that's pushed out of its slot gets an earlier one, but
+// Cuts a point's slot off after `day`. A job that loses its whole slot gets an earlier one, but
 // the origin has no other, and then this returns false.
-fn Sweep.push_back(self, edit slots: List<Window>, point: Size, day: Int) -> Bool {
+fn Sweep.cut_slot(self, edit slots: List<Window>, point: Size, day: Int) -> Bool {
   proved require are_slots(@puzzle, @example, slots) and point < slots.size
   proved require @example.days[point] - 4 * far
     <= day
@@ -298,7 +302,7 @@ fn Sweep.push_back(self, edit slots: List<Window>, point: Size, day: Int) -> Boo
   true
 }
 
-// After `moved` has been pushed back, pushes back the other points until every limit is met again.
+// After the slot of `moved` has been cut, cuts the others until every limit is met again.
 // Returns false if that would move the origin.
 fn Sweep.settle(self, edit slots: List<Window>, moved: Size) -> Bool {
   proved require are_slots(@puzzle, @example, slots) and moved < slots.size
@@ -348,7 +352,7 @@ fn Sweep.settle(self, edit slots: List<Window>, moved: Size) -> Bool {
         }
       }
 
-      if not @push_back(edit slots, limit.point, allowed) { return false }
+      if not @cut_slot(edit slots, limit.point, allowed) { return false }
       if not is_queued[limit.point] { queue.push_back(limit.point) }
       is_queued[limit.point] = true
     }

@@ -15,7 +15,7 @@ spec fn is_slot(puzzle: Puzzle, point: Int, slot: Window) -> Bool {
 
 spec fn dated_count(slots: [Window]) -> Int { slots.count(slot => slot.latest is not none) }
 
-// No point is pushed back further than the example would be, if it were moved to before every away
+// No slot ends earlier than the example would have its point, if it were moved to before every away
 // day. A point's first day is at most one limit later than a day that another point already has.
 spec fn are_slots(puzzle: Puzzle, example: Timing, slots: [Window]) -> Bool {
   slots.size == puzzle.origin + 1
@@ -53,7 +53,7 @@ spec fn is_no_later(slots: [Window], before: [Window]) -> Bool {
   }
 }
 
-// This gets smaller whenever a point is pushed back.
+// This gets smaller whenever a slot is cut.
 spec fn height(slots: [Window]) -> Int {
   claim result >= 0
 
