@@ -156,7 +156,7 @@ fn Sweep.first_slots(self) -> List<Window>? {
 
   slots[@origin] = Window { earliest: 0, latest: 0 }
   if not @settle(edit slots, @origin) { return none }
-  proof latest_timing_works(@puzzle, @example, slots, 6 * far)
+  proof latest_timing_works(@puzzle, @example, slots, example_delay)
   slots
 }
 
@@ -265,9 +265,9 @@ fn add_earlier(edit runs: List<Window>, days: Window) {
 // the origin has no other, and then this returns false.
 fn Sweep.cut_slot(self, edit slots: List<Window>, point: Size, day: Int) -> Bool {
   proved require are_slots(@puzzle, @example, slots) and point < slots.size
-  proved require @example.days[point] - 4 * far
+  proved require @example.days[point] - example_lead
     <= day
-    <= 3 * far + (dated_count(slots) + 1) * max_days
+    <= furthest_cut + (dated_count(slots) + 1) * max_days
   proved require if slots[point].latest is some(latest) { day < latest }
   claim if result {
     are_slots(@puzzle, @example, slots)

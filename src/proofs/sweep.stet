@@ -2,6 +2,25 @@
 // over can be taken.
 part of sweep
 
+// These bounds show that no day overflows, and that the sweep ends. They're rounded up to multiples
+// of `far`, which bounds a reach, a slot's start and a day of the example, on either side of 0.
+
+// `runs_of` cuts a slot at another's start, less a reach, less one day. That's two `far`s and a day
+// from day 0 at most.
+const furthest_cut = 3 * far
+
+// If the example is moved this much earlier, it's before every such cut and every away day. It
+// still meets the limits, so no slot ever has to end before it.
+const example_lead = furthest_cut + far
+
+// No slot ends before `-horizon`, which is the earliest that the moved example can be. They all end
+// at least `far` before `horizon`, since none ends more than a chain of limits after a cut.
+const horizon = example_lead + far
+
+// If the example is moved this much later, it's at the horizon or beyond. So it's after every away
+// day, and at least the longest limit after every slot's end.
+const example_delay = horizon + far
+
 // True if the point can be on any day of the slot. Only a job or the origin is ever short of days.
 spec fn is_slot(puzzle: Puzzle, point: Int, slot: Window) -> Bool {
   (every day: Day {
@@ -15,15 +34,15 @@ spec fn is_slot(puzzle: Puzzle, point: Int, slot: Window) -> Bool {
 
 spec fn dated_count(slots: [Window]) -> Int { slots.count(slot => slot.latest is not none) }
 
-// No slot ends earlier than the example would have its point, if it were moved to before every away
-// day. A point's first day is at most one limit later than a day that another point already has.
+// A slot's first end is a cut, or at most one limit after an end that another slot already has. So
+// each slot that has an end allows for one more limit.
 spec fn are_slots(puzzle: Puzzle, example: Timing, slots: [Window]) -> Bool {
   slots.size == puzzle.origin + 1
     and example.days.size == slots.size
     and (every point, slot in slots { is_slot(puzzle, point, slot) })
     and every point, slot in slots {
       if slot.latest is some(day) {
-        example.days[point] - 4 * far <= day <= 3 * far + dated_count(slots) * max_days
+        example.days[point] - example_lead <= day <= furthest_cut + dated_count(slots) * max_days
       }
     }
 }
@@ -53,11 +72,11 @@ spec fn is_no_later(slots: [Window], before: [Window]) -> Bool {
   }
 }
 
-// This gets smaller whenever a slot is cut.
+// This gets smaller whenever a slot is cut, since every end is within the horizon.
 spec fn height(slots: [Window]) -> Int {
   claim result >= 0
 
-  slots.sum(slot => max((slot.latest else (5 * far)) + 5 * far, 0))
+  slots.sum(slot => max((slot.latest else horizon) + horizon, 0))
 }
 
 // True if each point can be just this many days after `from`, going by the limits alone.
@@ -87,7 +106,7 @@ spec fn latest_timing(example: Timing, slots: [Window], delay: Int) -> Timing {
 }
 
 proof fn latest_timing_works(puzzle: Puzzle, example: Timing, slots: [Window], delay: Int) {
-  require puzzle.has_example(example), are_settled(puzzle, example, slots), delay >= 6 * far
+  require puzzle.has_example(example), are_settled(puzzle, example, slots), delay >= example_delay
   claim puzzle.is_solved_by(latest_timing(example, slots, delay))
   claim every point, slot in slots { slot.has(latest_timing(example, slots, delay).days[point]) }
 }
@@ -132,7 +151,7 @@ proof fn latest_day_pulls_none_out(
     is_reach(puzzle, point, reach)
   claim if slots[point].latest is some(day) { pulls_none_out(slots, reach, day) }
 
-  latest_timing_works(puzzle, example, slots, 6 * far)
+  latest_timing_works(puzzle, example, slots, example_delay)
 }
 
 // The earlier of two timings that meet the limits meets them too.
@@ -151,7 +170,7 @@ proof fn can_take_day(
     if slots[point].latest is some(latest) { day <= latest }
   claim puzzle.can_take(point, day)
 
-  delay = 6 * far + max(day, 0)
+  delay = example_delay + max(day, 0)
 
   // Start from the latest timing, which works, and pull it back. No point leaves its slot.
   latest_timing_works(puzzle, example, slots, delay)
