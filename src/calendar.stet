@@ -3,8 +3,8 @@ part proofs/calendar
 
 import time
 import ./plan { Days }
+import ./week { Weekday, weekday_of }
 
-const weekdays = ["Mon", "Tue", "Wed", "Thu", "Fri", "Sat", "Sun"]
 const days_in_400_years = 146_097
 
 // A date in the Gregorian calendar, in any year at all.
@@ -100,30 +100,20 @@ pub fn parse_day(word: [u8]) -> Days? {
   date.day_number()
 }
 
-// Reads a weekday's name in lower case, and gives the first day from day 0 that falls on it.
-pub fn parse_weekday(word: [u8]) -> Size? {
-  claim if result is some(day) { day < 7 }
+// Reads a weekday's name in lower case.
+pub fn parse_weekday(word: Str) -> Weekday? {
   claim every day in 0..7 {
-    (result is some(found) and found == day) == (word == weekday_name(day).lower_ascii())
+    (result is some(found) and Int(found) == day) == (word == weekday_name(day).lower_ascii())
   }
 
   claim never panics
   claim terminates
 
-  match word {
-    "thu" => 0
-    "fri" => 1
-    "sat" => 2
-    "sun" => 3
-    "mon" => 4
-    "tue" => 5
-    "wed" => 6
-    else => none
-  }
+  Weekday.from_name(word)
 }
 
-// Gaps can add up to a day outside a Date's years. The calendar repeats every 400 years, weekdays
-// and all, so any day is written by way of its twin in the 400 years from 1970.
+// Gaps can add up to a day outside a Date's years. The calendar repeats every 400 years, so any day
+// is written by way of its twin in the 400 years from 1970.
 pub fn date_text(day: Int) -> Text {
   claim shows_day(result, day)
   claim never panics
@@ -132,7 +122,7 @@ pub fn date_text(day: Int) -> Text {
   twin = time.Date.from_day_number(day.floor_mod(days_in_400_years))
   year = twin.year + 400 * day.floor_div(days_in_400_years)
   sign = if year < 0 { "-" } else if year > 9999 { "+" } else { "" }
-  weekday = weekdays[twin.weekday() - 1]
+  weekday = weekday_of(day).label
   text = "{weekday} {sign}{year.abs().zero_pad(4)}-{twin.month.zero_pad(2)}-{twin.day.zero_pad(2)}"
   proof time.date_round_trip_from_day(day.floor_mod(days_in_400_years))
   proof agrees_with_library(twin)

@@ -2,7 +2,8 @@
 // and not on how long they last.
 part proofs/free_days
 
-import ./plan { Away, Weekdays, is_away, max_days }
+import ./plan { Away, is_away, max_days }
+import ./week { Weekdays, every_weekday, falls_on, no_weekday }
 import ./window { Day, Window }
 
 // From `first` until the next period begins, the same weekdays are away each week.
@@ -26,7 +27,7 @@ pub fn FreeDays.new(aways: [Away]) -> FreeDays {
   claim terminates
 
   edges = (aways.map(away => Int(away.first)) + aways.map(away => away.last + 1)).sorted()
-  var periods = edges.map(first => Period { first, away_on: [false; 7] })
+  var periods = edges.map(first => Period { first, away_on: no_weekday })
   prove has_edges(periods, aways)
   for done, away in aways {
     invariant periods.size == edges.size and every at, period in periods {
@@ -43,19 +44,11 @@ pub fn FreeDays.new(aways: [Away]) -> FreeDays {
       }
 
       if edges[index] > away.last { break }
-      periods[index].away_on = either(periods[index].away_on, away.weekdays)
+      periods[index].away_on = week.union(periods[index].away_on, away.weekdays)
     }
   }
 
   FreeDays { periods, aways: proof_only(aways) }
-}
-
-fn either(a: Weekdays, b: Weekdays) -> Weekdays {
-  claim every weekday in 0..7 { result[weekday] == (a[weekday] or b[weekday]) }
-
-  var both = a
-  for weekday in 0..7 { both[weekday] = a[weekday] or b[weekday] }
-  both
 }
 
 // A run of free days that never ends.
@@ -86,9 +79,7 @@ pub fn FreeDays.run_until(self, limit: Int) -> Window {
     period = @periods[index]
 
     // The period's weekdays are all that matter from its first day up to this one.
-    prove every other in period.first..day + 1 {
-      is_away(@aways, other) == period.away_on[other.floor_mod(7)]
-    } by {
+    prove every other in period.first..day + 1 { is_away(@aways, other) == period.bars(other) } by {
       period_decides(self, index, other)
     }
 
@@ -106,23 +97,23 @@ fn Period.run_until(self, limit: Int) -> Window? {
     run.earliest is some(earliest)
       and run.latest is some(latest)
       and @first <= earliest <= latest <= limit
-      and (earliest == @first or @away_on[(earliest - 1).floor_mod(7)])
-      and (every day in earliest..latest + 1 { not @away_on[day.floor_mod(7)] })
-      and every day in latest + 1..limit + 1 { @away_on[day.floor_mod(7)] }
+      and (earliest == @first or @bars(earliest - 1))
+      and (every day in earliest..latest + 1 { not @bars(day) })
+      and every day in latest + 1..limit + 1 { @bars(day) }
   } else {
-    every day in @first..limit + 1 { @away_on[day.floor_mod(7)] }
+    every day in @first..limit + 1 { @bars(day) }
   }
 
   claim never panics
   claim terminates
 
-  if @away_on == [true; 7] { return none }
+  if @away_on == every_weekday { return none }
   var latest = limit
-  while latest >= @first and @away_on[latest.floor_mod(7)] { latest -= 1 }
+  while latest >= @first and falls_on(latest, @away_on) { latest -= 1 }
   if latest < @first { return none }
-  if @away_on == [false; 7] { return Window { earliest: @first, latest } }
+  if @away_on == no_weekday { return Window { earliest: @first, latest } }
 
   var earliest = latest
-  while earliest > @first and not @away_on[(earliest - 1).floor_mod(7)] { earliest -= 1 }
+  while earliest > @first and not falls_on(earliest - 1, @away_on) { earliest -= 1 }
   Window { earliest, latest }
 }

@@ -1,4 +1,4 @@
-import ./plan { Days, every_weekday, max_days }
+import ./plan { Days, max_days }
 
 fn away(first: Days, last: Days, weekdays: Weekdays = every_weekday) -> Away {
   Away { line: 1, first, last, weekdays }

@@ -10,7 +10,8 @@ part grammar, proofs/parser
 import unicode
 import ./calendar
 import ./lines
-import ./plan { Away, Constraint, Days, Plan, Weekdays, every_weekday, max_days }
+import ./plan { Away, Constraint, Days, Plan, max_days }
+import ./week { Weekdays, every_weekday, falls_on, no_weekday }
 
 pub data BadLine { line: Size, problem: Problem }
 
@@ -288,7 +289,7 @@ fn covers_a_day(away: Away) -> Bool {
   claim result == away.has_any_day()
 
   for day in away.first..away.last + 1 {
-    if away.weekdays[day.floor_mod(7)] { return true }
+    if falls_on(day, away.weekdays) { return true }
   }
 
   false
@@ -301,9 +302,10 @@ fn parse_weekdays(words: [Str]) -> Weekdays {
     weekdays_in(words.map(word => word.bytes)) is none
   }
 
-  var weekdays = [false; 7]
+  var weekdays = no_weekday
   for word in words {
-    weekdays[calendar.parse_weekday(word) else fail Problem.bad_weekday(word)] = true
+    weekday = calendar.parse_weekday(word) else fail Problem.bad_weekday(word)
+    weekdays[Int(weekday)] = true
   }
 
   weekdays

@@ -1,4 +1,5 @@
 // A beekeeper's plan, and what it means for a schedule to meet it.
+import ./week { Weekdays }
 
 // No two dates from 0000-01-01 to 9999-12-31 are further apart than this.
 pub const max_days = 3_652_424
@@ -12,11 +13,6 @@ pub type Side = at_least | at_most
 // `step` is at least or at most `days` days after the step `since`. If there's no such step, it
 // counts from 1970-01-01, and so gives a date. A line of the file makes one or two of these.
 pub data Constraint { line: Size, step: Size, side: Side, days: Days, since: Size? }
-
-// Some days of the week, each at the remainder of its day number by 7. So Thursday comes first.
-pub type Weekdays = [Bool; 7]
-
-pub const every_weekday: Weekdays = [true; 7]
 
 // The beekeeper is away on these weekdays, from `first` to `last`.
 pub data Away { line: Size, first: Days, last: Days, weekdays: Weekdays }

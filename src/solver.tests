@@ -1,4 +1,5 @@
-import ./plan { Days, Side, Weekdays, every_weekday, max_days }
+import ./plan { Days, Side, max_days }
+import ./week { Weekdays, every_weekday }
 
 fn gap(since: Size, step: Size, side: Side, days: Days) -> Constraint {
   Constraint { line: 1, step, side, days, since }

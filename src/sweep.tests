@@ -1,4 +1,5 @@
-import ./plan { Days, Weekdays, every_weekday, max_days }
+import ./plan { Days, max_days }
+import ./week { Weekdays, every_weekday }
 
 fn limit(point: Size, base: Size, most: Days) -> Limit { Limit { point, base, most } }
 

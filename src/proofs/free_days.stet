@@ -1,6 +1,9 @@
 // Why the period that a day is in says whether it's an away day.
 part of free_days
 
+// True if the day would be an away day, were it in this period.
+spec fn Period.bars(self, day: Int) -> Bool { @away_on[day.floor_mod(7)] }
+
 spec fn has_edges(periods: [Period], aways: [Away]) -> Bool {
   (every b in 0..periods.size {
     every a in 0..b { periods[a].first <= periods[b].first }
@@ -27,5 +30,5 @@ spec fn is_marked(period: Period, aways: [Away]) -> Bool {
 proof fn period_decides(free: FreeDays, index: Int, day: Int) {
   require 0 <= index < free.periods.size, free.periods[index].first <= day
   require index + 1 == free.periods.size or day < free.periods[index + 1].first
-  claim is_away(free.aways, day) == free.periods[index].away_on[day.floor_mod(7)]
+  claim is_away(free.aways, day) == free.periods[index].bars(day)
 }
