@@ -201,12 +201,12 @@ spec fn meaning(steps: [List<u8>], number: Size, line: [u8]) -> List<Constraint>
 }
 
 spec fn bounds(line: Size, since: Size?, step: Size, range: Range) -> List<Constraint> {
-  (if range.fewest is some(days) {
+  (if range.low is some(days) {
     [Constraint { line, step, side: :at_least, days, since }]
   } else {
     []
   })
-    + if range.most is some(days) {
+    + if range.high is some(days) {
       [Constraint { line, step, side: :at_most, days, since }]
     } else {
       []
@@ -218,35 +218,35 @@ spec fn gap_in(text: [u8]) -> Range? {
   unit = try words.last()
   if unit != "day" and unit != "days" { return none }
   if words.size == 2 {
-    return Range { fewest: try days_in(words[0]), most: try days_in(words[0]) }
+    return Range { low: try days_in(words[0]), high: try days_in(words[0]) }
   }
 
   if words.size != 4 { return none }
   if words[0] == "at" and words[1] == "least" {
-    return Range { fewest: try days_in(words[2]), most: none }
+    return Range { low: try days_in(words[2]), high: none }
   }
 
   if words[0] == "at" and words[1] == "most" {
-    return Range { fewest: none, most: try days_in(words[2]) }
+    return Range { low: none, high: try days_in(words[2]) }
   }
 
   if words[1] != "to" { return none }
-  Range { fewest: try days_in(words[0]), most: try days_in(words[2]) }
+  Range { low: try days_in(words[0]), high: try days_in(words[2]) }
 }
 
 spec fn dates_in(text: [u8]) -> Range? {
   words = text.lower_ascii().word_list()
   if words.size == 1 {
-    return Range { fewest: try date_in(words[0]), most: try date_in(words[0]) }
+    return Range { low: try date_in(words[0]), high: try date_in(words[0]) }
   }
 
   if words.size == 3 and words[1] == "to" {
-    return Range { fewest: try date_in(words[0]), most: try date_in(words[2]) }
+    return Range { low: try date_in(words[0]), high: try date_in(words[2]) }
   }
 
   if words.size != 4 or words[0] != "on" or words[1] != "or" { return none }
-  if words[2] == "after" { return Range { fewest: try date_in(words[3]), most: none } }
-  if words[2] == "before" { return Range { fewest: none, most: try date_in(words[3]) } }
+  if words[2] == "after" { return Range { low: try date_in(words[3]), high: none } }
+  if words[2] == "before" { return Range { low: none, high: try date_in(words[3]) } }
   none
 }
 

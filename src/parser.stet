@@ -67,7 +67,8 @@ type Draft {
 
 spec fn Draft.names(self) -> List<List<u8>> { @steps.map(step => step.bytes) }
 
-type Range { fewest: Days?, most: Days? }
+// The days that a gap may last, or the dates that a step may have. A side that's none is open.
+type Range { low: Days?, high: Days? }
 
 pub fn parse(text: Str) -> Plan {
   spec plan_lines = lines_in(text)
@@ -118,7 +119,7 @@ pub fn parse(text: Str) -> Plan {
     invariant tidied_lines.map(line => line.bytes) == plan_lines[..index]
 
     line = index + 1
-    tidied = unicode.words(trim_unseen_start(written)).join(" ")
+    tidied = unicode.words(skip_space_and_invisible(written)).join(" ")
     prove plan_lines[index] == tidied
     proof one_more_line(plan_lines, index)
     draft.add_line(line, tidied) catch problem { fail BadLine { line, problem } }
@@ -177,7 +178,10 @@ fn Draft.add_step(edit self, name: Str) {
     @names() == (old self).names() + [name.bytes] and @constraints == old @constraints
   }
 
-  if shows_nothing(name) or name.has(':') or name.contains("->") { fail Problem.bad_name }
+  if is_all_space_or_invisible(name) or name.has(':') or name.contains("->") {
+    fail Problem.bad_name
+  }
+
   key = step_key(name)
   if @step_by_key.has(key) { fail Problem.repeated_step(name) }
   @step_by_key[key] = @steps.size
@@ -194,20 +198,20 @@ fn Draft.find_step(self, name: Str) -> Size {
   @step_by_key.get(step_key(name)) else fail Problem.unknown_step(name.trim())
 }
 
-fn shows_nothing(name: Str) -> Bool {
+fn is_all_space_or_invisible(name: Str) -> Bool {
   claim result == not has_visible_char(name)
 
-  name.char_list().all(is_unseen)
+  name.char_list().all(is_space_or_invisible)
 }
 
 // Any line may begin with a byte-order mark, since files can be joined.
-fn trim_unseen_start(line: Str) -> Str {
+fn skip_space_and_invisible(line: Str) -> Str {
   claim result == from_first_visible(line)
 
-  unicode.split_prefix_where(line, is_unseen).1
+  unicode.split_prefix_where(line, is_space_or_invisible).1
 }
 
-fn is_unseen(char: Char) -> Bool {
+fn is_space_or_invisible(char: Char) -> Bool {
   claim result == not is_visible(Int(char))
 
   char.is_space() or unicode.is_default_ignorable(char)
@@ -218,19 +222,19 @@ fn is_unseen(char: Char) -> Bool {
 fn step_key(name: Str) -> Text {
   claim result == key_of(name)
 
-  visible = Text.from_chars(name.char_list().filter(char => not unicode.is_default_ignorable(char)))
-  unicode.name_key(unicode.words(visible).join(" "))
+  kept = Text.from_chars(name.char_list().filter(char => not unicode.is_default_ignorable(char)))
+  unicode.name_key(unicode.words(kept).join(" "))
 }
 
 fn Draft.add_range(edit self, line: Size, since: Size?, step: Size, range: Range) {
   proved require step < @steps.size and if since is some(other) { other < @steps.size }
   claim @constraints == old @constraints + bounds(line, since, step, range) and @steps == old @steps
 
-  if range.fewest is some(days) {
+  if range.low is some(days) {
     @constraints.push(Constraint { line, step, side: :at_least, days, since })
   }
 
-  if range.most is some(days) {
+  if range.high is some(days) {
     @constraints.push(Constraint { line, step, side: :at_most, days, since })
   }
 }
@@ -240,12 +244,9 @@ fn parse_gap(text: Str) -> Range {
 
   lowered = text.lower_ascii()
   match lowered.words().list() {
-    ["at", "least", fewest, "day" | "days"] => Range { fewest: parse_days(fewest), most: none }
-    ["at", "most", most, "day" | "days"] => Range { fewest: none, most: parse_days(most) }
-    [fewest, "to", most, "day" | "days"] => Range {
-      fewest: parse_days(fewest),
-      most: parse_days(most),
-    }
+    ["at", "least", low, "day" | "days"] => Range { low: parse_days(low), high: none }
+    ["at", "most", high, "day" | "days"] => Range { low: none, high: parse_days(high) }
+    [low, "to", high, "day" | "days"] => Range { low: parse_days(low), high: parse_days(high) }
     [days, "day" | "days"] => exactly(parse_days(days))
     else => fail Problem.bad_gap
   }
@@ -256,9 +257,9 @@ fn parse_dates(text: Str) -> Range {
 
   lowered = text.lower_ascii()
   match lowered.words().list() {
-    ["on", "or", "after", first] => Range { fewest: parse_date(first), most: none }
-    ["on", "or", "before", last] => Range { fewest: none, most: parse_date(last) }
-    [first, "to", last] => Range { fewest: parse_date(first), most: parse_date(last) }
+    ["on", "or", "after", first] => Range { low: parse_date(first), high: none }
+    ["on", "or", "before", last] => Range { low: none, high: parse_date(last) }
+    [first, "to", last] => Range { low: parse_date(first), high: parse_date(last) }
     [date] => exactly(parse_date(date))
     else => fail Problem.bad_date_line
   }
@@ -311,7 +312,7 @@ fn parse_weekdays(words: [Str]) -> Weekdays {
   weekdays
 }
 
-fn exactly(days: Days) -> Range { Range { fewest: days, most: days } }
+fn exactly(days: Days) -> Range { Range { low: days, high: days } }
 
 fn parse_days(word: Str) -> Days {
   claim if succeeds { days_in(word) == some(result) } else { days_in(word) is none }

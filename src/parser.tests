@@ -80,24 +80,24 @@ test "a job is a step in every other way" {
 
 // Every character that doesn't show in a name, and isn't a space. It asks both Unicode's list and
 // the table that prints the names, so that it doesn't rest on the parser's idea of one.
-fn unseen_chars() -> List<Char> {
+fn invisible_chars() -> List<Char> {
   bounds = unicode.property_ranges("Default_Ignorable_Code_Point") else panic("it's a property")
-  var unseen = List<Char>()
+  var invisible = List<Char>()
   for code in u32(0)..0x11_0000 {
     char = Char.of(code) else continue
     is_listed = bounds.chunks(2).any(range => range[0] <= Int(code) <= range[1])
-    is_unseen = is_listed or unicode.format_table([["{char}"]], []).is_blank()
-    if is_unseen and not char.is_space() { unseen.push(char) }
+    is_invisible = is_listed or unicode.format_table([["{char}"]], []).is_blank()
+    if is_invisible and not char.is_space() { invisible.push(char) }
   }
 
-  unseen
+  invisible
 }
 
 test "only what can be seen of a name tells one step from another" {
   set_time_limit(120s)
-  unseen = unseen_chars()
-  expect unseen.size > 4000
-  for char in unseen {
+  invisible = invisible_chars()
+  expect invisible.size > 4000
+  for char in invisible {
     for name in ["{char}", "{char} {char}"] { expect problem_in("step {name}") == :bad_name }
 
     // At either end, inside a word, before an accent, and as a word of its own.
@@ -237,12 +237,12 @@ fn reading_of(text: Str) -> model.Reading {
 test "no space or invisible character at the start of a line changes how a plan is read" {
   set_time_limit(120s)
   spaces = " \t\u{a0}\u{1680}\u{2003}\u{202f}\u{205f}\u{3000}".char_list()
-  unseen = unseen_chars() + spaces
+  ignored = invisible_chars() + spaces
   text = every_form + each("\n\n", "\n\nstop")
   expected = reading_of(text)
-  for at, char in unseen {
+  for at, char in ignored {
     space = spaces[at % spaces.size]
-    for start in ["{char}", "{space}{char}{char}{space}{unseen[at / 2]}"] {
+    for start in ["{char}", "{space}{char}{char}{space}{ignored[at / 2]}"] {
       expect (start, reading_of(start + text.replace("\n", "\n{start}"))) == (start, expected)
     }
   }

@@ -22,7 +22,9 @@ pub data Plan {
   jobs: List<Size> = [],  // the steps that need the beekeeper there
   constraints: List<Constraint>,
   aways: List<Away> = [],
-  lines: List<Text> = [],  // every line of the file, with one space between its words
+
+  // Every line of the file, from its first visible character, with one space between its words.
+  lines: List<Text> = [],
 }
   where steps.size <= max_steps,
     every job in jobs { job < steps.size },
