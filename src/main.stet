@@ -10,6 +10,12 @@ import ./report
 import ./solver
 import ./window { Window }
 
+// The claims below give these as plain numbers, so that they check them too.
+const exit_ok: u8 = 0
+const exit_unworkable: u8 = 1
+const exit_unreadable: u8 = 2
+const exit_output_lost: u8 = 3
+
 // Prints the earliest and latest date for each step of raising queens, with a row for each unbroken
 // run of days. If the plan can't work, prints a loop of constraints that contradict one another, or
 // the lines that clash with your away days.
@@ -120,19 +126,19 @@ fn print_answer(plan: Plan, only_jobs: Bool) -> u8 {
     :clash(lines) => report.clash_text(plan, lines)
   }
 
-  print_output(output, if answer is :windows(_) { 0 } else { 1 })
+  print_output(output, if answer is :windows(_) { exit_ok } else { exit_unworkable })
 }
 
 fn print_help(help: [LogLine]) -> u8 {
   claim result == if io.with_stdout failed _ { 3 } else { 0 }
 
-  print_output(help.map(line => "{line}\n").join(""), 0)
+  print_output(help.map(line => "{line}\n").join(""), exit_ok)
 }
 
-// Returns the exit code, which becomes 3 if the output can't be written.
+// Returns the exit code, which becomes `exit_output_lost` if the output can't be written.
 fn print_output(output: Str, exit_code: u8) -> u8 {
   io.with_stdout(add => add(output)) catch e {
-    return report_error(3, "the output is incomplete: {e.text()}")
+    return report_error(exit_output_lost, "the output is incomplete: {e.text()}")
   }
 
   exit_code
@@ -184,6 +190,9 @@ fn main() -> u8 {
     return if e.reason is :help { print_help(e.help) } else { cli.report(e) }
   }
 
-  plan = read_plan(options.file, options.jobs) catch e { return report_error(2, e.message) }
+  plan = read_plan(options.file, options.jobs) catch e {
+    return report_error(exit_unreadable, e.message)
+  }
+
   print_answer(plan, options.jobs)
 }
