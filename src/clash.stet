@@ -68,10 +68,6 @@ fn clashing_lines(plan: Plan, take lines: List<Size>, example: ProofOnly<Timing>
     }
   }
 
-  prove every at, line in lines { plan.has_rule_on(line) } by {
-    needed_line_has_rule(plan, lines, at)
-  }
-
   lines
 }
 

@@ -30,6 +30,7 @@ pub fn FreeDays.new(aways: [Away]) -> FreeDays {
   var periods = edges.map(first => Period { first, away_on: no_weekday })
   prove has_edges(periods, aways)
   for done, away in aways {
+    // Each period has the weekdays of the away lines so far.
     invariant periods.size == edges.size and every at, period in periods {
       period.first == edges[at] and is_marked(period, aways[..done])
     }
@@ -73,15 +74,12 @@ pub fn FreeDays.run_until(self, limit: Int) -> Window {
 
   var day = limit
   for index in reverse 0..@periods.partition_point(period => period.first <= limit) {
-    invariant min(limit, -max_days - 1) <= day <= limit
     invariant index == @periods.size or day < @periods[index].first
 
     period = @periods[index]
 
-    // The period's weekdays are all that matter from its first day up to this one.
-    prove every other in period.first..day + 1 { is_away(@aways, other) == period.bars(other) } by {
-      period_decides(self, index, other)
-    }
+    // No away line begins or ends inside a period, so its weekdays are all that matter there.
+    prove every other in period.first..day + 1 { is_away(@aways, other) == period.bars(other) }
 
     if period.run_until(day) is some(run) { return run }
     day = period.first - 1

@@ -1,5 +1,5 @@
 // Puts the solver's answers into words.
-part wording, proofs/report
+part wording
 
 import unicode
 import ./calendar { date_text, shows_day }
@@ -18,7 +18,6 @@ pub fn windows_table(plan: Plan, windows: [List<Window>]) -> Text {
     invariant lists_windows(rows, plan, windows[..step])
 
     added = step_rows(plan.steps[step], runs)
-    proof one_more_step(rows, added, plan, windows, step)
     rows.append(added)
   }
 

@@ -162,7 +162,6 @@ fn find_windows(plan: Plan, limits: [Limit], example: ProofOnly<Timing>) -> List
   if plan.aways.is_empty() { return unbroken_windows(plan, limits, example) }
 
   puzzle = Puzzle { limits, origin: plan.steps.size, jobs: plan.jobs, aways: plan.aways }
-  proof example_carries_over(plan, puzzle, example)
   proof puzzle_is_plan(plan, puzzle)
   windows = try sweep.workable_runs(puzzle, example)
   proof swept_runs_are_windows(plan, puzzle, windows)

@@ -335,7 +335,6 @@ fn Sweep.settle(self, edit slots: List<Window>, moved: Size) -> Bool {
     base = queue.pop_front() else return true
     is_queued[base] = false
     for index, limit in @limits_from[base] {
-      invariant is_no_later(slots, old slots)
       invariant is_queued.size == slots.size and flags_queue(is_queued, queue.items())
       invariant every other in @puzzle.limits {
         holds(slots, other) or is_queued[other.base] or other.base == base

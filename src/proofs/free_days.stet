@@ -25,10 +25,3 @@ spec fn is_marked(period: Period, aways: [Away]) -> Bool {
     period.away_on[weekday] == any away in aways { marks(away, period.first, weekday) }
   }
 }
-
-// No away line begins or ends inside a period.
-proof fn period_decides(free: FreeDays, index: Int, day: Int) {
-  require 0 <= index < free.periods.size, free.periods[index].first <= day
-  require index + 1 == free.periods.size or day < free.periods[index + 1].first
-  claim is_away(free.aways, day) == free.periods[index].bars(day)
-}

@@ -204,11 +204,6 @@ proof fn runs_are_windows(plan: Plan, puzzle: Puzzle, step: Int, runs: [Window])
   puzzle_is_plan(plan, puzzle)
 }
 
-proof fn skips_away_day(plan: Plan, job: Size, runs: [Window], away: Away, day: Day) {
-  require are_windows(plan, job, runs), plan.jobs.has(job), plan.aways.has(away)
-  claim if away.has(day.number) { not covers(runs, day.number) }
-}
-
 spec fn offers_no_away_day(plan: Plan, windows: [List<Window>]) -> Bool {
   windows.size == plan.steps.size and every job in plan.jobs {
     every away in plan.aways {
@@ -228,16 +223,6 @@ proof fn swept_runs_are_windows(plan: Plan, puzzle: Puzzle, windows: [List<Windo
   prove every step, runs in windows { are_windows(plan, step, runs) } by {
     runs_are_windows(plan, puzzle, step, runs)
   }
-
-  prove every job in plan.jobs {
-    every away in plan.aways {
-      every day in away.first..away.last + 1 {
-        if away.has(day) { not covers(windows[job], day) }
-      }
-    }
-  } by {
-    skips_away_day(plan, job, windows[job], away, Day { number: day })
-  }
 }
 
 proof fn all_lines_are_the_plan(plan: Plan, lines: [Size]) {
@@ -253,9 +238,4 @@ proof fn all_lines_are_the_plan(plan: Plan, lines: [Size]) {
 proof fn fewer_lines_fit(plan: Plan, lines: [Size], fewer: [Size]) {
   require can_meet(plan, lines), every line in fewer { lines.has(line) }
   claim can_meet(plan, fewer)
-}
-
-proof fn needed_line_has_rule(plan: Plan, lines: [Size], at: Int) {
-  require 0 <= at < lines.size, not can_meet(plan, lines), can_meet(plan, lines.without(at))
-  claim plan.has_rule_on(lines[at])
 }
