@@ -1,8 +1,4 @@
-import ./plan { Days, max_days }
-
-fn away(first: Days, last: Days, weekdays: Weekdays = every_weekday) -> Away {
-  Away { line: 1, first, last, weekdays }
-}
+import ./helpers { away, model_is_away }
 
 test "with no away lines, every day is free" {
   expect FreeDays([]).last_run() == Window { earliest: none, latest: none }
@@ -28,20 +24,13 @@ type FewAways = List<(NearDay, NearDay, Weekdays)> where it.size <= 5
 
 test "agrees with looking at every line for each day" (drawn: FewAways) {
   aways = drawn.map(((a, b, weekdays)) => away(min(a, b), max(a, b), weekdays))
-  var away_days = Set<Int>()
-  for line in aways {
-    for day in line.first..=line.last {
-      if line.weekdays[(day + 70) % 7] { away_days.add(day) }
-    }
-  }
-
   free = FreeDays(aways)
-  for day in (free.last_run().earliest else -15)..=15 { expect not away_days.has(day) }
+  for day in (free.last_run().earliest else -15)..=15 { expect not model_is_away(aways, day) }
   for limit in -14..=14 {
     run = free.run_until(limit)
     latest = run.latest else panic("a run until a day has an end")
     earliest = run.earliest else -15
     expect earliest <= latest <= limit
-    for day in earliest..=limit { expect away_days.has(day) == (day > latest) }
+    for day in earliest..=limit { expect model_is_away(aways, day) == (day > latest) }
   }
 }

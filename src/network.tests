@@ -1,4 +1,4 @@
-fn limit(point: Size, base: Size, most: Days) -> Limit { Limit { point, base, most } }
+import ./helpers { limit }
 
 test "limits add up along a chain, whatever their order" {
   expect tighten([limit(1, 0, 5), limit(2, 1, -2)], [10, none, none]) == :settled([10, 15, 13])

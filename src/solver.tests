@@ -1,3 +1,4 @@
+import ./helpers { model_is_away }
 import ./plan { Days, Side, max_days }
 import ./week { Weekdays, every_weekday }
 
@@ -72,7 +73,9 @@ fn workable_days(constraints: [Constraint]) -> List<Set<Int>> {
   found
 }
 
-fn is_workable(constraints: [Constraint]) -> Bool { not workable_days(constraints)[0].is_empty() }
+fn model_can_meet(constraints: [Constraint]) -> Bool {
+  not workable_days(constraints)[0].is_empty()
+}
 
 type SmallPlan = List<SmallConstraint> where it.size <= 8
 
@@ -93,9 +96,9 @@ test "agrees with trying every schedule" (drawn: SmallPlan) {
     }
     :contradiction(Contradiction { trail, days_out }) => {
       shown = trail.map(index => constraints[index])
-      expect not is_workable(shown)
-      expect not is_workable(loosen_first(shown, days_out - 1))
-      expect is_workable(loosen_first(shown, days_out))
+      expect not model_can_meet(shown)
+      expect not model_can_meet(loosen_first(shown, days_out - 1))
+      expect model_can_meet(loosen_first(shown, days_out))
     }
     :clash(_) => panic("there are no away days to clash with")
   }
@@ -149,18 +152,12 @@ fn model_fits(plan: Plan, lines: [Size]) -> Bool {
       for c in -7..=7 {
         days = [a, b, c]
         if not constraints.all(constraint => model_meets(days, constraint)) { continue }
-        if not plan.jobs.any(job => aways.any(away => model_is_away(away, days[job]))) {
-          return true
-        }
+        if not plan.jobs.any(job => model_is_away(aways, days[job])) { return true }
       }
     }
   }
 
   false
-}
-
-fn model_is_away(away: Away, day: Int) -> Bool {
-  away.first <= day <= away.last and away.weekdays[(day + 70) % 7]
 }
 
 test "the lines that clash can't all be met, and none can be spared" (drawn: AwayPlan) {

@@ -1,11 +1,5 @@
-import ./plan { Days, max_days }
-import ./week { Weekdays, every_weekday }
-
-fn limit(point: Size, base: Size, most: Days) -> Limit { Limit { point, base, most } }
-
-fn away(first: Days, last: Days, weekdays: Weekdays = every_weekday) -> Away {
-  Away { line: 1, first, last, weekdays }
-}
+import ./helpers { away, limit, model_is_away }
+import ./week { Weekdays }
 
 // An example is only there for the proofs, and a test never works it out.
 fn works(puzzle: Puzzle) -> Bool { can_work(puzzle, proof_only(Timing { days: [] })) }
@@ -74,10 +68,6 @@ fn SmallPuzzle.puzzle(self) -> Puzzle {
 
   aways = @aways.map(((a, b, weekdays)) => away(min(a, b), max(a, b), weekdays))
   Puzzle { limits, origin: 3, jobs: @jobs.map(job => Size(job)), aways }
-}
-
-fn model_is_away(aways: [Away], day: Int) -> Bool {
-  aways.any(line => line.first <= day <= line.last and line.weekdays[(day + 70) % 7])
 }
 
 fn workable_days(puzzle: Puzzle) -> List<Set<Int>> {
