@@ -1,15 +1,16 @@
 #!/bin/sh
 # A hundred steps with short gaps and a year of away days have to take under a second. That's counted
-# in processor time, so that a busy machine doesn't fail the test.
+# in processor time, so that a busy machine doesn't fail the test. The limits are for the optimized
+# build that `stet test --thorough --scripts` makes. Without --thorough, it's three times as slow.
 set -eu
-seconds=1
+. "$(dirname "$0")/helpers.sh"
 
-# Takes the exit code, and perhaps an option.
-expect_exit() {
-  code=0
-  (ulimit -t "$seconds"; exec "$PROGRAM" plan ${2-}) > out || code=$?
-  [ "$code" -eq "$1" ] || { echo "expected exit code $1, but got $code"; exit 1; }
-}
+# Runs a command, and kills it after this many seconds of processor time.
+within() (
+  ulimit -t "$1"
+  shift
+  exec "$@"
+)
 
 # A chain of 100 jobs, with this gap between each and the next.
 chain() {
@@ -31,13 +32,13 @@ away_every() {
 
 # Each job can take any of the 182 free days in the year, or any day outside it.
 { chain '1 to 3'; away_every 2; } > plan
-expect_exit 0
+expect_exit 0 within 1 "$PROGRAM" plan
 [ "$(wc -l < out)" -eq $((1 + 100 * 184)) ]
 [ "$(sed -n 3p out)" = '      Sat 2027-01-02  Sat 2027-01-02' ]
 
 # Gaps of two weeks are the longest that count as short.
 { chain 14; away_every 2; } > plan
-expect_exit 0
+expect_exit 0 within 1 "$PROGRAM" plan
 [ "$(wc -l < out)" -eq $((1 + 100 * (184 + 99 * 7))) ]
 
 # Every gap, date and away line is part of the clash.
@@ -47,15 +48,15 @@ expect_exit 0
   echo 'date s0: on or after 2027-01-01'
   echo 'date s99: on or before 2027-12-31'
 } | sed '1,99s/^job/step/' > plan
-expect_exit 1
+expect_exit 1 within 1 "$PROGRAM" plan
 [ "$(grep -c '^line ' out)" -eq $((99 + 365 + 2)) ]
 
 # A date on the one job makes a second clash, which names no plain step.
 { echo 'job s99'; echo 'date s99: on or after 2027-01-01'; grep -v '^job' plan; } > two_clashes
 mv two_clashes plan
-expect_exit 1
+expect_exit 1 within 1 "$PROGRAM" plan
 grep -q ' s0' out
-expect_exit 1 --jobs
+expect_exit 1 within 1 "$PROGRAM" plan --jobs
 [ "$(grep -c '^line ' out)" -eq $((365 + 2)) ]
 
 # Away days that go on to the end of the calendar cost nothing where no job can reach them.
@@ -64,11 +65,10 @@ expect_exit 1 --jobs
   echo 'away 0000-01-01 to 9999-12-31 on Mon Tue Wed Thu Fri'
   echo 'date s0: 2027-01-01 to 2027-01-31'
 } > plan
-expect_exit 0
+expect_exit 0 within 1 "$PROGRAM" plan
 [ "$(wc -l < out)" -eq $((1 + 100 * 5)) ]
 
 # Gaps of a year may take several seconds.
-seconds=8
 { chain '360 to 370'; echo 'away 2027-01-01 to 2027-12-31 on Mon Wed Fri'; } > plan
-expect_exit 0
+expect_exit 0 within 8 "$PROGRAM" plan
 [ "$(wc -l < out)" -eq $((1 + 100 * 158)) ]
