@@ -2,13 +2,19 @@
 """Checks the built program's text, on random plans, against Floyd-Warshall and Python's calendar."""
 import datetime
 import math
-import os
 import random
-import re
-import subprocess
+from typing import NamedTuple
+
+from program import Run
 
 START = datetime.date(2028, 2, 20)
 CALENDAR = "the calendar"
+
+
+class Plan(NamedTuple):
+    steps: list
+    lines: list  # the gap and date lines, which come after a line for each step
+    meanings: dict  # {(line, words): (a, b, n)}, where b is at least n days after a
 
 
 def date(day):
@@ -24,11 +30,9 @@ def days(count):
 
 
 def random_plan(rng):
-    """Returns the steps, the lines, and each line's meanings as {(line, words): (a, b, n)}, where b is
-    at least n days after a."""
     steps = [f"hive #{n}" for n in range(rng.randint(1, 9))]
     near = {step: rng.randint(0, 40) for step in steps} | {CALENDAR: 0}
-    lines, meanings = [f"step {step}" for step in steps], {}
+    lines, meanings = [], {}
     for _ in range(rng.randint(0, 14)):
         a, b = rng.choice(steps + [CALENDAR] * 2), rng.choice(steps)
         low = near[b] - near[a] - rng.randint(-1, 5)
@@ -46,11 +50,12 @@ def random_plan(rng):
                      "low": f"at least {days(low)}", "high": f"at most {days(high)}"}
             lines.append(f"gap {a} -> {b}: {forms[form]}")
             lower, upper = f"{b} is at least {days(low)} after {a}", f"{b} is at most {days(high)} after {a}"
+        line = f"line {len(steps) + len(lines)}"
         if form != "high":
-            meanings[f"line {len(lines)}", lower] = (a, b, low)
+            meanings[line, lower] = (a, b, low)
         if form != "low":
-            meanings[f"line {len(lines)}", upper] = (b, a, -high)
-    return steps, lines, meanings
+            meanings[line, upper] = (b, a, -high)
+    return Plan(steps, lines, meanings)
 
 
 def least_gaps(points, meanings):
@@ -69,30 +74,36 @@ def has_loop(least):
     return any(least[a, a] > 0 for a, _ in least)
 
 
-def check(steps, lines, meanings, jobs):
-    """If there are jobs, it lists those steps as jobs and asks for just them."""
-    least = least_gaps(steps + [CALENDAR], meanings)
-    wanted, options = jobs or steps, ["--jobs"] if jobs else []
-    text = "\n".join([f"{'job' if step in jobs else 'step'} {step}" for step in steps] + lines[len(steps):])
-    run = subprocess.run([os.environ["PROGRAM"], *options], input=text, capture_output=True, text=True, timeout=60)
-    rows = [tuple(re.split("  +", row)) for row in run.stdout.splitlines()]
-    context = f"{options}\n{text}\n{run.stdout}{run.stderr}"
-    if not has_loop(least):
-        expected = [(step, shown(least[CALENDAR, step]), shown(-least[step, CALENDAR])) for step in wanted]
-        assert run.returncode == 0 and rows[1:] == expected, context
+def check_table(run, least, wanted):
+    expected = [(step, shown(least[CALENDAR, step]), shown(-least[step, CALENDAR])) for step in wanted]
+    assert run.exit_code == 0 and run.window_rows() == expected, run.context
+
+
+def check_loop(run, meanings, wanted):
+    assert run.exit_code == 1, run.context
+    starts, ends, gaps = zip(*(meanings[row] for row in run.conflict_rows()))
+    assert ends == starts[1:] + starts[:1] and len(set(starts)) == len(starts), run.context
+    assert sum(gaps) > 0 and run.heading().endswith(f"out by {days(sum(gaps))}:"), run.context
+    if has_loop(least_gaps(wanted + [CALENDAR], meanings)):
+        assert set(starts) <= {*wanted, CALENDAR}, run.context
+
+
+def check(plan, jobs, only_jobs):
+    """Returns the exit code."""
+    run = Run(plan.steps, jobs, plan.lines, only_jobs)
+    wanted = jobs if only_jobs else plan.steps
+    least = least_gaps(plan.steps + [CALENDAR], plan.meanings)
+    if has_loop(least):
+        check_loop(run, plan.meanings, wanted)
     else:
-        assert run.returncode == 1, context
-        starts, ends, gaps = zip(*(meanings[row] for row in rows[2:-2]))
-        assert ends == starts[1:] + starts[:1] and len(set(starts)) == len(starts), context
-        assert sum(gaps) > 0 and rows[0][0].endswith(f"out by {days(sum(gaps))}:"), context
-        if has_loop(least_gaps(wanted + [CALENDAR], meanings)):
-            assert set(starts) <= {*wanted, CALENDAR}, context
-    return run.returncode
+        check_table(run, least, wanted)
+    return run.exit_code
 
 
 rng = random.Random(1)
 plans = [random_plan(rng) for _ in range(600)]
-codes = [check(*plan, []) for plan in plans]
+codes = [check(plan, jobs=[], only_jobs=False) for plan in plans]
 assert min(codes.count(0), codes.count(1)) >= 100, "too few plans of one kind"
-for steps, lines, meanings in plans:
-    check(steps, lines, meanings, [step for step in steps if rng.random() < 0.6] or steps[:1])
+for plan in plans:
+    jobs = [step for step in plan.steps if rng.random() < 0.6] or plan.steps[:1]
+    check(plan, jobs, only_jobs=True)
