@@ -1,8 +1,27 @@
 # queen-windows
 
-Works out the earliest and latest date for each step of raising queen bees, around the days that you're away. If the plan can't work, it shows a loop of your own constraints that contradict one another, and by how many days, or else the lines that clash with your away days. You supply all the numbers.
+This command works out the earliest and latest date for each step of raising queen bees, around the days that you're away. If your plan can't work, it shows which of your own lines are at odds. You supply all the numbers.
 
-Build it with `stet release -o out/queen-windows`, and give it a plan, as a file or on standard input:
+A plan lists the steps, the gaps between them, and any dates that you've fixed:
+
+    $ cat examples/spring.plan
+    # The first batch of the year. The numbers are only an example.
+    step graft
+    step transfer cells
+    step emergence
+    step mating flights
+    step check for eggs
+
+    gap graft -> transfer cells: 9 to 10 days
+    gap graft -> emergence: 11 to 12 days
+    gap transfer cells -> emergence: at least 1 day
+    gap emergence -> mating flights: 5 to 14 days
+    gap mating flights -> check for eggs: at least 3 days
+
+    date graft: on or after 2027-05-01
+    date transfer cells: on or before 2027-05-14
+
+Build the command with `stet release -o out/queen-windows`, and give it the plan, as a file or on standard input:
 
     $ out/queen-windows examples/spring.plan
     Step            Earliest        Latest
@@ -12,7 +31,7 @@ Build it with `stet release -o out/queen-windows`, and give it a plan, as a file
     mating flights  Mon 2027-05-17  Mon 2027-05-31
     check for eggs  Thu 2027-05-20  open-ended
 
-Any date in a window can work, but choosing one may narrow the other windows. Once you've chosen, add the date to the plan and run it again. Here the date comes too soon:
+Any date in a window can work, but choosing one may narrow the other windows. Once you've chosen, add the date to the plan and run it again. Here the date comes too soon, so you get a loop of constraints that contradict one another:
 
     $ (cat examples/spring.plan; echo; echo 'date check for eggs: 2027-05-18') | out/queen-windows
     This plan can't work. This loop of constraints is out by 2 days:
@@ -25,9 +44,7 @@ Any date in a window can work, but choosing one may narrow the other windows. On
 
     To mend this loop, loosen it by 2 days in all.
 
-It shows one loop at a time. It exits with 0 if the plan works, 1 if it can't, 2 if it can't be read, and 3 if the answer or the help can't be written. If it's piped into a program that stops reading, such as `head`, it ends quietly, and the shell shows 141.
-
-Plans that you join need a line break between them, which the bare `echo` supplies, as in `(cat steps.plan; echo; cat holidays.plan) | out/queen-windows`. A file may end without one, and a comment runs to the end of its line, so it would silently swallow the next line.
+It shows one loop at a time.
 
 ## Writing a plan
 
@@ -51,6 +68,8 @@ A negative number of days means before. With no date or away line at all, every 
 
 Spaces and invisible characters at the start of a line are ignored, such as a byte-order mark or a pasted zero-width space.
 
+Plans that you join need a line break between them, which a bare `echo` supplies, as in `(cat steps.plan; echo; cat holidays.plan) | out/queen-windows`. A file may end without one, and a comment runs to the end of its line, so it would silently swallow the next line.
+
 ## Planning around away days
 
 Away lines may stand anywhere, may overlap, and all apply. No job may fall on an away day, even one with a fixed date, but a plain step may. A plan with away lines and no job is refused, since they would do nothing. So is an away line that covers no day, because its range has none of its weekdays.
@@ -68,13 +87,24 @@ Away days can leave holes in a window, even a plain step's. A step then gets a r
                     Sun 2027-05-02  Sun 2027-05-02
     ...
 
-If the gaps and dates contradict one another by themselves, you get the loop. If it takes the away days too, you get a set of lines that can't all be met, and exit code 1:
+If the gaps and dates contradict one another by themselves, you get the loop. If it takes the away days too, you get a set of lines that can't all be met. This plan leaves only the weekends free:
 
+    $ cat examples/weekends.plan
+    job graft
+    job move cells
+    gap graft -> move cells: 9 to 10 days
+    date graft: 2027-05-01 to 2027-05-16
+    away 2027-07-10 to 2027-07-18
+    away 2027-04-01 to 2027-08-31 on Mon Tue Wed Thu Fri
+
+Nine or ten days after a Saturday or a Sunday is never a weekend, so three of its lines clash:
+
+    $ out/queen-windows examples/weekends.plan
     This plan can't work with your away days. These lines clash:
 
-    line 4   gap graft -> move cells: 9 to 10 days
-    line 7   date graft: 2027-05-01 to 2027-05-16
-    line 10  away 2027-04-01 to 2027-08-31 on Mon Tue Wed Thu Fri
+    line 3  gap graft -> move cells: 9 to 10 days
+    line 4  date graft: 2027-05-01 to 2027-05-16
+    line 6  away 2027-04-01 to 2027-08-31 on Mon Tue Wed Thu Fri
 
     Without any one of them, the others fit.
 
@@ -98,7 +128,17 @@ With `--jobs`, the plain steps are left out, so the answer can be pinned up as a
 
 If the plan can't work, you get a loop or clashing lines that name only jobs, if there are any. But when every loop, or every clash, needs a plain step, you get one whole, plain steps and all. The lines that were left wouldn't contradict one another, and the line to mend might be a hidden one.
 
-With `--jobs`, a plan with no job is refused, with exit code 2.
+With `--jobs`, a plan with no job is refused.
+
+## Exit codes
+
+| Code | Meaning |
+|-|-|
+| 0 | The plan works. |
+| 1 | The plan can't work, and you get a loop or clashing lines. |
+| 2 | The plan can't be read, or is refused. |
+| 3 | The answer or the help can't be written. |
+| 141 | The output was piped into a program that stopped reading, such as `head`. There's no message. |
 
 ## What's proved, and what's tested
 

@@ -19,6 +19,8 @@ def check_examples(last_line, line_break):
     for command, shown in EXAMPLES:
         expected = re.escape(textwrap.dedent(shown).strip() + "\n").replace(re.escape("..."), ".*")
         if (last_line, line_break) != ("", "\n"):
+            if command.startswith("cat "):
+                continue  # This only shows a plan, with the ending that it really has.
             # A line that's added after another ending may have another number.
             expected = re.sub(r"line\\ \d+", "line [0-9]+", expected)
         run = subprocess.run(command, shell=True, capture_output=True, text=True, timeout=60)
