@@ -142,44 +142,35 @@ With `--jobs`, a plan with no job is refused.
 
 ## What's proved, and what's tested
 
-These are proved for every plan, from its text to the answer that's printed.
+These are proved for every plan, from its text to the answer that's printed:
 
-**Reading** (`parse` in src/parser.stet, against src/grammar.stet)
-- A plan is read only if every line is understood, and then it has just the steps, jobs, constraints and away days that its lines give. Otherwise it's refused at the first line that isn't understood.
-- If every line is understood, the parser refuses the plan only for having away lines and no job. It points to the first away line.
-- Every away line of a plan that's read covers at least one day. One that covers none counts as a line that isn't understood.
-- No line is skipped unless it's blank or a comment, and a comment ends at the first line break of any kind.
-- Spaces and invisible characters at the start of any line never change the plan that's read, or the line at which it's refused.
-- A name is matched without its invisible characters, by Unicode's list of them.
-- A date is read only if it's a real one, and as just that day. A weekday is read as the one that's printed beside its dates.
+- **Your plan is read as it's written** (src/parser.stet). It has just the steps, gaps, dates and away days that its lines give, and only blank lines and comments are skipped. Spaces and invisible characters at the start of a line change nothing. It's refused at the first line that isn't understood, which includes a date that isn't real and an away line that covers no day.
+- **The windows are exact** (src/solver.stet). Every day in them belongs to some schedule that meets all the gaps and dates and puts no job on an away day, and no such day is left out. A step's windows are earliest first, and each is as long as it can be.
+- **You get windows just when the plan can work.** Otherwise you get a loop if the gaps and dates can't be met by themselves, and clashing lines if they can.
+- **A loop is out by just the days shown.** It's made of your own constraints, and visits no step twice.
+- **Clashing lines can't all be met,** and without any one of them the others can.
+- **`--jobs` changes none of a job's rows,** and gives a plain step none. A loop then names a plain step only if every loop does, and the same goes for a clash.
+- **The answer that's printed is the one that was found** (src/report.stet), with each day as its own date and weekday.
+- **The command answers the whole of its input** (src/main.stet), with the exit codes from 0 to 3 above, unless a closed pipe ends it first. A plan that's refused gets no answer. The solver always finishes, and no input makes the command crash, unless memory runs out.
 
-**Solving** (`solve` in src/solver.stet)
-- Every day in a step's windows belongs to some schedule that meets all the gaps and dates and puts no job on an away day, and no such schedule puts a step outside its windows. So a side is open-ended just when nothing limits it, and no job is ever offered an away day.
-- A step's windows are earliest first, and each is as long as it can be.
-- You get windows if the plan can work, and a loop if the gaps and dates can't be met by themselves. If it's the away days that stop it from working, you get clashing lines. The solver never crashes, overflows or runs forever.
-- The lines that clash are gap, date and away lines, in the plan's order. No schedule meets them all, and without any one of them, some schedule meets the others.
-- A loop is made of the plan's own constraints, and visits no step twice. It's out by just the days shown: loosening it by that many in all can mend it, and fewer can't.
-- All of that holds with `--jobs` too, which changes no window (src/jobs.stet). A loop then names a plain step only if every loop does, and the same goes for a clash.
+The proofs stop at Stet's libraries. They rely on them to find a line's spaces, to match names that differ only in case or in how an accent was typed, and to line up a table and replace its control characters. They suppose that those calls return, and what the calls do is only tested here.
 
-**Writing** (src/report.stet, against src/wording.stet)
-- The table has a row for each window that was worked out, step by step and in order, with the step's name on just the first of its rows. With `--jobs`, each job has just the rows that it has without it, and a plain step has none.
-- The lines that are shown as clashing are the ones that were found, each with its own number and words.
-- The loop that's shown is the loop that was found: each constraint once, in the loop's order, with its own line number, steps and days, and the days that the loop is out by.
-- A day is written as its own date and weekday, in any year (src/calendar.stet).
+Also only tested are which file is opened, where `--jobs` may stand, what the help says, the text of an error message and the line number in it, which of a loop's lines is shown first, and exit code 141. Nothing is proved about speed.
 
-**The command** (src/main.stet)
-- It reads the whole of one input, and passes all of it to the parser.
-- It prints the answer for that text and nothing else. It exits with 0 for windows, 1 for a loop or a clash, and 3 if the output fails, unless a closed pipe ends it first.
-- If the help can't be written, it exits with 3 too, again unless a closed pipe ends it first.
-- A plan that can't be read gets no answer, and exit code 2. So does one with no steps or, with `--jobs`, no job.
-- No input makes it crash, unless memory runs out.
+The tests try every schedule of small plans, and compare the parser with a separate reader on some 17,000 damaged ones. Two separate solvers each check the built program on 600 random plans, and the commands that are shown above with their output are run too. To check it all, run `stet prove --thorough` and `stet test --thorough --scripts`.
 
-The proofs stop at Stet's libraries. They take its word for where a line's spaces are (`unicode.words`) and for which names differ only in case or in how an accent was typed (`unicode.name_key`), and suppose that those calls return. They follow a table's cells as far as `unicode.format_table`, which lines them up and replaces control characters. What those three do is only tested here.
+## How long it takes
 
-Also only tested are which file is opened, where `--jobs` may stand, what the help says, the text of an error message and the line number in it, and which of a loop's lines is shown first. Nothing is proved about speed.
+A hundred steps with a year of away days take under a second, if each has a gap or two of up to two weeks. Larger plans may be slow.
 
-The tests include a search of every schedule for small plans, a separate reader that's compared with the parser on some 17,000 damaged plans, and two separate solvers that each check the built program's output on 600 random ones, with away days and without, and with `--jobs` and without. The commands that are shown above with their output are run too.
+| Plan | Away days | Time |
+|-|-|-|
+| A chain of 5,000 steps | None | About 0.2 seconds |
+| A chain of 50,000 steps, even if it's listed in order | None | 10 to 30 seconds |
+| A chain of 100 jobs, each `360 to 370 days` after the last | A year | About 2 seconds |
+| 100 steps with a gap between every two, which is 4,950 lines | A year | Up to 4 seconds |
+| 100 steps whose gaps are so long that there are two million rows | A year | About 5 seconds |
+| A chain of 2,000 steps | Any | About 20 seconds |
+| 100 jobs with no deadline | Weekdays until 9999 | Up to about 3 minutes |
 
-With no away lines, the time grows at worst with steps × constraints. A chain of 5,000 steps takes about 0.2 seconds, and one of 50,000 from 10 to 30, even if it's listed in order. A contradiction in a plan of that size can take as long, however short its loop is.
-
-With a year of away days, a hundred steps with a gap or two each take under a second if no gap is over two weeks. Longer gaps can take several seconds: a chain of 100 jobs, each `360 to 370 days` after the last, takes about 2. The time grows with the gaps and with the rows that are printed. A gap between every two of those steps, which is 4,950 lines, can take up to 4 seconds, and gaps that span so many years that there are two million rows take about 5. A chain of 2,000 steps with any away line takes about 20 seconds. If the away weekdays go on until the year 9999 and the plan has no deadline, a hundred jobs can take about three minutes.
+With no away lines, the time grows at worst with steps × constraints, and a contradiction can take as long as a table, however short its loop is. With away lines, it also grows with the gaps and with the rows that are printed.
